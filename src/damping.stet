@@ -1,0 +1,36 @@
+// How quickly a pluck dies away.
+//
+// Everything that holds part of the motion, whether it's a delay line, a filter or a peg, shrinks
+// by `fade` with each sample. Nothing adds energy, so no arrangement of pegs can shelter a
+// vibration from that loss. The line also loses treble, which makes the sound mellow as it rings.
+import math { tau }
+import ./line { sample_rate }
+
+// How long the sound takes to fall by 60 dB.
+pub type RingSeconds = F64 where 0.1 <= it <= 1000.0, "must be from 0.1 to 1,000"
+
+// An overtone at this frequency dies twice as fast as a bass note.
+const treble_hertz = 1500.0
+
+pub data Damping {
+  fade: F64,
+  treble_loss: F64,  // the further loss in a sample, for each (radian per sample) squared
+}
+
+pub fn Damping.new(ring: RingSeconds, pitch: F64) -> Damping {
+  loss = F64(1000).ln() / (ring * F64(sample_rate))
+
+  // On a very high line the treble starts higher too, or it would swallow the note itself.
+  treble = radians_per_sample(max(treble_hertz, 4.0 * pitch))
+  Damping { fade: (-loss).exp(), treble_loss: loss / (treble * treble) }
+}
+
+pub fn radians_per_sample(hertz: F64) -> F64 { tau * hertz / F64(sample_rate) }
+
+// Adding this and taking it away again rounds what's left of a dead sound to zero. Otherwise it
+// would decay into subnormal floats, which many processors handle far more slowly.
+pub const hush = 1e-100
+
+test "the fade comes to 60 dB in the ring time" {
+  expect Damping(2.0, 110.0).fade.powi(2 * sample_rate).is_near(0.001, 1e-9)
+}

@@ -1,0 +1,71 @@
+// A stretch of line between two pegs or posts: a pair of circular delay lines that carry waves in
+// opposite directions.
+//
+// A wave spends a whole number of samples in its delay line, and then passes through two filters:
+// - The fractional tap, a first-order allpass filter, delays it by a further 0.5 to 1.5 samples.
+//   Linear interpolation would dull the sound by an amount that depended on just where a peg sat.
+// - A one-pole lowpass filter takes off as much treble as that length of line would.
+import ./damping { Damping, hush, radians_per_sample }
+
+// The sideways velocity that each of the two waves gives the line.
+pub data Waves { rightward: F64, leftward: F64 }
+
+pub Waves is vector
+
+const still = Waves { rightward: 0.0, leftward: 0.0 }
+
+pub type Stretch {
+  // The two delay lines are equally long, so they're interleaved and share one head. Each step then
+  // does the same to both, with one vector instruction.
+  cells: List<Waves>,
+  head: Size = 0,  // the oldest cell, which is read and then overwritten
+  delay: F64,      // in samples, including the filters
+  fade: F64,
+  cells_fade: F64,  // the fade for the whole trip through the cells, applied as a wave enters
+  tap: F64,
+  tap_state: Waves = still,
+  lowpass: F64,
+  lowpass_state: Waves = still,
+}
+  claim @head < @cells.size
+
+// Returns a stretch at rest that takes `delay` samples to cross. The filters' delay varies a little
+// with frequency, so it's made exact at `pitch`.
+pub fn Stretch.new(delay: F64, pitch: F64, damping: Damping) -> Stretch {
+  angle = radians_per_sample(pitch)
+
+  // At a low frequency w, a pole p loses p / (1 - p)^2 * w^2 / 2. This solves that for p.
+  loss = 2.0 * damping.treble_loss * delay
+  lowpass = 2.0 * loss / (1.0 + 2.0 * loss + (1.0 + 4.0 * loss).sqrt())
+  lowpass_delay = (lowpass * angle.sin()).atan2(1.0 - lowpass * angle.cos()) / angle
+
+  // A fraction near 0 would put the tap's pole near the unit circle, where it rings.
+  whole = (delay - lowpass_delay - 0.5).floor()
+  fraction = delay - lowpass_delay - whole
+  cell_count = whole.to_int(1, 1 << 32) else panic("a stretch is at least two samples long")
+
+  Stretch {
+    cells: List.filled(cell_count, still),
+    delay,
+    fade: damping.fade,
+    cells_fade: damping.fade.powi(cell_count),
+    tap: ((1.0 - fraction) * angle / 2.0).sin() / ((1.0 + fraction) * angle / 2.0).sin(),
+    lowpass,
+  }
+}
+
+// Returns the waves that reach the two ends in this sample. Call `send` before the next one.
+pub inline fn Stretch.arrivals(edit self) -> Waves {
+  oldest = @cells[@head]
+  tapped = oldest * @tap + @tap_state
+  @tap_state = (oldest - tapped * @tap) * @fade
+  arriving = tapped * (1.0 - @lowpass) + @lowpass_state + hush - hush
+  @lowpass_state = arriving * (@lowpass * @fade)
+  arriving
+}
+
+// Starts a wave from each end, and moves on to the next sample.
+pub inline fn Stretch.send(edit self, waves: Waves) {
+  @cells[@head] = waves * @cells_fade
+  @head = if @head + 1 == @cells.size { 0 } else { @head + 1 }
+}

@@ -1,0 +1,56 @@
+import ./line { sample_rate }
+
+// Sends one click each way, and returns what arrives.
+fn clicks_through(take stretch: Stretch, count: Size) -> List<Waves> {
+  List.filled_by(count, i => {
+    arriving = stretch.arrivals()
+    stretch.send(if i == 0 { Waves { rightward: 1.0, leftward: -2.0 } } else { still })
+    arriving
+  })
+}
+
+// How much of a tone gets through, and how far its phase is from having been delayed by `delay`.
+fn response(arrivals: [Waves], hertz: F64, delay: F64) -> (F64, F64) {
+  var real = 0.0, imaginary = 0.0
+  for i, waves in arrivals {
+    phase = radians_per_sample(hertz) * (F64(i) - delay)
+    real += waves.rightward * phase.cos()
+    imaginary += waves.rightward * phase.sin()
+  }
+
+  (real.hypot(imaginary), imaginary.atan2(real))
+}
+
+type Delay = F64 where 2.0 <= it <= 300.0
+type Pitch = F64 where 1.0 <= it <= 5000.0
+
+test "a wave takes exactly the delay to cross, even between samples" (delay: Delay, pitch: Pitch) {
+  // With a fade, the phase would only be exact for a tone that fades too.
+  damping = Damping { ..Damping(1.0, pitch), fade: 1.0 }
+  (_, phase_error) = response(clicks_through(Stretch(delay, pitch, damping), 400), pitch, delay)
+  expect (phase_error / radians_per_sample(pitch)).abs() < 1e-6
+}
+
+test "the two directions act alike, and don't mix" (delay: Delay) {
+  for waves in clicks_through(Stretch(delay, 110.0, Damping(1.0, 110.0)), 400) {
+    expect (waves.leftward + 2.0 * waves.rightward).abs() < 1e-90
+  }
+}
+
+test "the loss depends on the length, and not on where the tap falls" {
+  delay = 20.0 + F64(each(0..10)) / 10.0
+  arrivals = clicks_through(Stretch(delay, 110.0, Damping(1.0, 110.0)), 200)
+
+  // The square law would give 120 and 300. A one-pole filter falls 0.6% and 2.4% short of its
+  // treble part, at this length.
+  for (hertz, expected) in [(0.0, 60.0), (1500.0, 119.6), (3000.0, 294.3)] {
+    decibels_per_second =
+      -20.0 * response(arrivals, hertz, delay).0.log10() * F64(sample_rate) / delay
+    expect (decibels_per_second / expected - 1.0).abs() < 0.005
+  }
+}
+
+test "the shortest stretch has a cell, even with the heaviest damping" {
+  pitch = each(1.0, 375.0, 5000.0)
+  expect Stretch(2.0 - 1e-9, pitch, Damping(0.1, pitch)).cells.size == 1
+}
