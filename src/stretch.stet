@@ -54,6 +54,31 @@ pub fn Stretch.new(delay: F64, pitch: F64, damping: Damping) -> Stretch {
   }
 }
 
+// Holds the stretch still in a shape, which gives its height at each distance in samples from its
+// left end. A still slope is two equal and opposite waves. Each cell takes the mean slope of the
+// part that it covers, so a corner can fall between samples.
+pub fn Stretch.hold(edit self, height: fn(F64) -> F64) {
+  whole = F64(@cells.size)
+  fraction = @delay - whole
+  @head = 0
+  for wait, edit cell in @cells {
+    ahead = F64(wait)  // the distance to the filters
+    cell = Waves {
+      rightward: height(whole - ahead - 1.0) - height(whole - ahead),
+      leftward: height(fraction + ahead + 1.0) - height(fraction + ahead),
+    } * @fade.powi(wait)
+  }
+
+  // The filters cover the last part of each wave's way, and start as if it had always been there.
+  in_filters = Waves {
+    rightward: height(whole) - height(@delay),
+    leftward: height(fraction) - height(0.0),
+  } / fraction
+
+  @tap_state = in_filters * (1.0 - @tap)
+  @lowpass_state = in_filters * @lowpass
+}
+
 // Returns the waves that reach the two ends in this sample. Call `send` before the next one.
 pub inline fn Stretch.arrivals(edit self) -> Waves {
   oldest = @cells[@head]

@@ -54,3 +54,14 @@ test "the shortest stretch has a cell, even with the heaviest damping" {
   pitch = each(1.0, 375.0, 5000.0)
   expect Stretch(2.0 - 1e-9, pitch, Damping(0.1, pitch)).cells.size == 1
 }
+
+test "a straight slope is two steady waves, which only fade" (delay: Delay) {
+  damping = Damping(1.0, 110.0)
+  var stretch = Stretch(delay, 110.0, damping)
+  stretch.hold(distance => 5.0 + 0.25 * distance)
+  for i in 0..stretch.cells.size {
+    arriving = stretch.arrivals() / damping.fade.powi(i)
+    stretch.send(still)
+    expect arriving.rightward.is_near(-0.25, 1e-9) and arriving.leftward.is_near(0.25, 1e-9)
+  }
+}
