@@ -1,6 +1,7 @@
 import math { pi }
-import ./line { sample_rate }
+import ./line { Peg, sample_rate }
 import ./spectrum
+import ./theory { IdealString }
 
 // Waves run along this line at 440 m/s, so it sounds at 110 Hz.
 fn two_meters() -> Line { Line(2_000_000, 484.0, 2.5) }
@@ -74,4 +75,87 @@ test "the sound is the same however it's divided into buffers" (first: u8, secon
   parts.play(edit actual[..first])
   parts.play(edit actual[first..])
   expect actual == expected
+}
+
+type Place = Int where 19 <= it <= 1981  // in millimeters
+type Weight = F64 where 0.0 <= it <= 10.0
+
+// Clips on those of the pegs that fit.
+fn pegged(pegs: [(Int, F64)]) -> Line {
+  var line = two_meters()
+  for (place, weight) in pegs {
+    line.clip(Peg { position: 1000 * place, weight }) catch _ {}
+  }
+
+  line
+}
+
+fn ideal(line: Line) -> IdealString {
+  masses = line.pegs.map(peg => (F64(peg.position) / 1e6, peg.weight / 1000.0))
+  IdealString { length: 2.0, tension: 484.0, density: 0.0025, masses }
+}
+
+test "one peg lowers the note as theory says" (place: Place, weight: Weight) {
+  line = pegged([(place, weight)])
+  peaks = spectrum.strongest(sound_of(line, 290_000, 4.0, 0.5), 1000)
+  expect cents_apart(peaks[0].hertz, ideal(line).mode(1)) < 0.1
+}
+
+test "a dozen pegs sound the first twelve modes that theory gives" {
+  line = pegged(List.filled_by(12, i => (100 + 151 * i + i * i % 7, 1.0 + F64(i % 3) / 4.0)))
+  peaks = spectrum.strongest(sound_of(line, 50_000, 10.0, 2.0), 1000)
+  for i in 0..12 {
+    expect cents_apart(peaks[i].hertz, ideal(line).mode(i + 1)) < 1.0
+  }
+}
+
+// The tolerance is the window's half-width, within which two modes can blur together, and the
+// simulation's own error, which grows with the square of the frequency.
+test "every peak is one of the line's modes" (pegs: List<(Place, Weight)>, at: Percent) {
+  line = pegged(pegs.map(((place, weight)) => (place, weight)))
+  for peak in spectrum.strongest(sound_of(line, 20_000 * at, 1.0, 0.5), 1000) {
+    tolerance = 8.0 + peak.hertz * (peak.hertz / 10_000.0).powi(2)
+    expect ideal(line).has_mode_between(peak.hertz - tolerance, peak.hertz + tolerance)
+  }
+}
+
+test "moving a peg by a ninth of a sample always shifts the note" {
+  var previous = 110.0
+  for place in 500..=520 {
+    hertz = spectrum.strongest(sound_of(pegged([(place, 3.0)]), 290_000, 4.0, 0.2), 9)[0].hertz
+    expect hertz < previous
+    previous = hertz
+  }
+}
+
+// No sample can have more than all the energy of the pluck, less 60 dB for each ring time.
+fn check_dies_away(line: Line, position: Micrometers, ring: RingSeconds, seconds: F64) {
+  left = F64(position) / F64(line.length)
+  energy = 2.0 * line.samples_along(line.length) / (left * (1.0 - left))
+  sound = sound_of(line, position, ring, seconds)
+  expect sound.any(sample => sample != 0.0)
+  for i, sample in sound {
+    expect sample.abs() <= energy.sqrt() * F64(10).pow(-3.0 * F64(i) / F64(sample_rate) / ring)
+  }
+}
+
+type Magnitude = Int where -9 <= it <= 6
+type PluckPosition = Int where 0 < it < 2_000_000
+
+test "every pluck dies away" (pegs: List<(Place, Magnitude)>, position: PluckPosition) {
+  line = pegged(pegs.map(((place, magnitude)) => (place, F64(10).powi(magnitude))))
+  check_dies_away(line, position, ring: 0.1, seconds: 0.5)
+}
+
+test "a pluck dies away on a line that's packed with pegs" {
+  weight = each(0.0, 1e-6, 3.0, 1e6)
+  line = pegged(List.filled_by(104, i => (19 * (i + 1), weight)))
+  expect line.pegs.size == 104
+  check_dies_away(line, 28_000, ring: each(0.1, 1000.0), seconds: 0.5)
+}
+
+test "a dead sound never turns into slow subnormal floats" {
+  sound = sound_of(pegged([(500, 3.0), (1200, 50.0)]), 290_000, 0.1, 12.0)
+  expect sound.all(sample => sample == 0.0 or sample.abs() >= F64.smallest_normal())
+  expect sound.last_items(1000).all(sample => sample.abs() < 1e-100)
 }
