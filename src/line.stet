@@ -12,12 +12,30 @@ const shortest_stretch_in_samples = 2.0
 // Distances are whole numbers, so that a peg at exactly the smallest gap isn't left to rounding.
 pub type Micrometers = Int where 0 <= it <= 1_000_000_000
 
+pub type Meters = F64 where 0.0 <= it <= 1000.0, "must be from 0 to 1,000"
 pub type Newtons = F64 where 0.01 <= it <= 1e6, "must be from 0.01 to 1,000,000"
 pub type GramsPerMeter = F64 where 0.01 <= it <= 1e4, "must be from 0.01 to 10,000"
 pub type Grams = F64 where 0.0 <= it <= 1e6
 
 // A position is measured from the left post.
 pub data Peg { position: Micrometers, weight: Grams }
+
+const usual_weight = 3.0
+
+Peg is Shown {
+  fn text(self) -> Text { "{meters(@position)}:{@weight}" }
+}
+
+pub Peg is FromText {
+  misfit = "must be METERS or METERS:GRAMS, as in 0.5:3, up to 1000:1000000"
+
+  fn read(text: Str) -> Peg? {
+    (place, grams) = text.cut(':')
+    weight = if grams is some(number) { try number.to_float() } else { usual_weight }
+    distance = try Meters.of(try place.to_float())
+    Peg { position: micrometers(distance), weight: try Grams.of(weight) }
+  }
+}
 
 pub type Refusal =
   | pitch_out_of_range(hertz: F64)
@@ -41,7 +59,11 @@ Refusal is Shown {
   }
 }
 
-pub fn meters(micrometers: Int) -> F64 { F64(micrometers) / 1e6 }
+pub fn meters(distance: Int) -> F64 { F64(distance) / 1e6 }
+
+pub fn micrometers(distance: Meters) -> Micrometers {
+  (distance * 1e6).round().to_int(0, 1_000_000_000) else panic("Meters is in range")
+}
 
 pub type Line {
   pub readonly length: Micrometers,

@@ -50,3 +50,11 @@ test "pegs divide the line into stretches" {
   line.clip(peg_at(500_000))
   expect line.stretch_ends() == [(0, 500_000), (500_000, 2_000_000)]
 }
+
+test "a peg is read from its position and weight" {
+  expect Peg.read("0.5:4.5") == Peg { position: 500_000, weight: 4.5 }
+  expect Peg.read("1.019") == Peg { position: 1_019_000, weight: 3.0 }
+  expect Peg.read(each("", ":", "1:", ":3", "1:2:3", "-1", "1:-2", "nan", "1:inf", "1001")) is none
+}
+
+test "a peg reads back as it was written" (peg: Peg) { expect Peg.read("{peg}") == peg }
