@@ -9,7 +9,7 @@ import ./line { sample_rate }
 // How long the sound takes to fall by 60 dB.
 pub type RingSeconds = F64 where 0.1 <= it <= 1000.0, "must be from 0.1 to 1,000"
 
-// An overtone at this frequency dies twice as fast as a bass note.
+// An overtone at this frequency dies up to twice as fast as a bass note.
 const treble_hertz = 1500.0
 
 pub data Damping {
@@ -22,7 +22,11 @@ pub fn Damping.new(ring: RingSeconds, pitch: F64) -> Damping {
 
   // On a very high line the treble starts higher too, or it would swallow the note itself.
   treble = radians_per_sample(max(treble_hertz, 4.0 * pitch))
-  Damping { fade: (-loss).exp(), treble_loss: loss / (treble * treble) }
+
+  // A filter that takes off much treble also hurries what's left, and so makes the overtones sharp.
+  // This limit keeps the delay of all of a line's filters under a sample.
+  most_treble_loss = pitch / F64(sample_rate)
+  Damping { fade: (-loss).exp(), treble_loss: min(loss / (treble * treble), most_treble_loss) }
 }
 
 pub fn radians_per_sample(hertz: F64) -> F64 { tau * hertz / F64(sample_rate) }

@@ -159,3 +159,10 @@ test "a dead sound never turns into slow subnormal floats" {
   expect sound.all(sample => sample == 0.0 or sample.abs() >= F64.smallest_normal())
   expect sound.last_items(1000).all(sample => sample.abs() < 1e-100)
 }
+
+test "the heaviest damping leaves the overtones in tune" {
+  for peak in spectrum.strongest(sound_of(Line(1_400_000, 484.0, 2.5), 14_000, 0.1, 0.06), 20) {
+    harmonic = peak.hertz / (440.0 / 2.8)
+    expect cents_apart(harmonic, harmonic.round()) < 1.0
+  }
+}

@@ -6,12 +6,14 @@ import ./damping { RingSeconds }
 import ./harp
 import ./line { GramsPerMeter, Line, Meters, Newtons, Peg, meters, micrometers, sample_rate }
 import ./recording
+import ./report
 import ./wav
 
 // The upper limit is about all that a WAV file can hold.
 type Seconds = F64 where 0.01 <= it <= 44_000.0, "must be from 0.01 to 44,000"
+type Count = Int where 1 <= it
 
-// Plucks a washing line with pegs on it, and saves the sound.
+// Plucks a washing line with pegs on it, saves the sound and lists its strongest frequencies.
 data Options {
   pegs: List<Peg>,               // METERS from the left post, or METERS:GRAMS if it isn't 3 g
   length: Meters = 2.0,          // the distance between the posts
@@ -20,6 +22,7 @@ data Options {
   pluck: Meters?,                // where to pluck it, by default a tenth of the way along
   ring: RingSeconds = 4.0,       // how long a pluck takes to fall by 60 dB
   seconds: Seconds?,             // how long to record a pluck, by default as long as it rings
+  top: Count = 8,                // how many frequencies to list
   out: cli.File?,                // where to save the sound, by default harp.wav
 }
 
@@ -31,6 +34,7 @@ Options is cli.Cli {
   pluck as "-p --pluck METERS",
   ring as "-r --ring SECONDS",
   seconds as "-s --seconds SECONDS",
+  top as "-n --top COUNT",
   out as "-o --out FILE"
 }
 
@@ -45,7 +49,8 @@ Mistake is Shown {
   }
 }
 
-fn run(options: Options, out: Path) {
+// Saves the sound, and returns the report.
+fn run(options: Options, out: Path) -> Text {
   var line = Line(micrometers(options.length), options.tension, options.density)
   for peg in options.pegs { line.clip(peg) }
   position = if options.pluck is some(distance) { micrometers(distance) } else { line.length / 10 }
@@ -53,21 +58,28 @@ fn run(options: Options, out: Path) {
 
   seconds = options.seconds else options.ring
   sample_count = (seconds * F64(sample_rate)).round().to_int() else panic("Seconds is in range")
+  plucked = harp.pluck(line, position, options.ring)
   io.save_with(out, add => {
     add(wav.header(sample_count))
-    recording.record(harp.pluck(line, position, options.ring), sample_count, add)
+    recording.record(plucked, sample_count, add)
   })
+
+  sound = report.listen(plucked, sample_count, options.ring)
+  "{report.prediction(line)}\n{report.picture(line, position)}"
+    + report.frequencies(line, sound, options.top)
 }
 
 fn main() -> u8 {
   options = cli.read<Options>("harp") catch e { return cli.report(e) }
   out: Path = if options.out is some(file) { file.path() } else { "harp.wav" }
-  run(options, out) catch e {
+  text = run(options, out) catch e {
     return match e {
       io.Error(reason) => io.report(1, "harp: {reason}")
       else => io.report(2, "harp: {system.unquoted_line("{e}")}")
     }
   }
 
+  Console.print(text)
+  Console.print("Saved the sound in {out}.")
   0
 }

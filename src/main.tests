@@ -78,3 +78,24 @@ test "a file that can't be saved is reported" with scenarios {
 test "whatever fails, the file is the old one or the new one" with scenarios {
   with_tool(() => check_all_or_nothing("0.5 -s 0.1"))
 }
+
+// A central peg as heavy as the line lowers the note to 0.5477 of its pitch, where x tan x = 1, and
+// leaves the even harmonics alone.
+test "it reports the strongest frequencies" with scenarios {
+  expected = """
+    With no pegs, this line should sound 110.00 Hz (A2).
+
+           v
+    |------------------------------o-----------------------------|
+    Strongest frequencies above 10.00 Hz:
+        Hz  x bare  note       dB
+    220.00   2.000  A3        0.0  ##############################
+    239.89   2.181  B3 -50c  -0.8  #############################
+    440.00   4.000  A4       -2.1  ############################
+
+    Saved the sound in harp.wav.
+    """
+  with_tool(() => {
+    expect run_command("1:5 -s 0.5 --top 3") == CommandResult { stdout: "{expected}\n" }
+  })
+}

@@ -20,10 +20,10 @@ pub fn lowest_measurable(sample_count: Size) -> F64 {
 }
 
 // Returns up to `count` of the strongest peaks, from the lowest frequency to the highest.
-pub fn strongest(sound: [F64], count: Size) -> List<Peak> {
+pub fn strongest(sound: [F64], count: Int) -> List<Peak> {
   var peaks = all_peaks(sound)
   peaks.sort_by(peak => -peak.level)
-  peaks.truncate(count)
+  peaks.truncate(min(count, peaks.size))
   top = peaks.first()?.level else return []
   peaks.map(peak => Peak { ..peak, level: peak.level - top }).sorted_by(peak => peak.hertz)
 }

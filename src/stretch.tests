@@ -39,7 +39,7 @@ test "the two directions act alike, and don't mix" (delay: Delay) {
 
 test "the loss depends on the length, and not on where the tap falls" {
   delay = 20.0 + F64(each(0..10)) / 10.0
-  arrivals = clicks_through(Stretch(delay, 110.0, Damping(1.0, 110.0)), 200)
+  arrivals = clicks_through(Stretch(delay, 220.0, Damping(1.0, 220.0)), 200)
 
   // The square law would give 120 and 300. A one-pole filter falls 0.6% and 2.4% short of its
   // treble part, at this length.

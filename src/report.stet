@@ -1,0 +1,80 @@
+// Listens to a pluck, and describes the line and its strongest frequencies.
+import unicode
+import ./damping { RingSeconds }
+import ./harp { Harp }
+import ./line { Line, Micrometers, sample_rate }
+import ./spectrum { Peak, faintest_level }
+
+// With fewer periods than this, neighboring harmonics blur into peaks that aren't really there.
+const fewest_periods = 8.0
+
+// About 11 seconds, which is enough for the lowest line.
+const longest_listen = 1 << 19
+
+// Returns the start of the sound, up to where it has fallen by 30 dB. Any more would mostly measure
+// which overtones last longest.
+pub fn listen(take harp: Harp, sample_count: Size, ring: RingSeconds) -> List<F64> {
+  half_ring = (ring * F64(sample_rate) / 2.0).ceil().to_int() else panic("RingSeconds is in range")
+  var sound = List.filled(min(min(sample_count, half_ring), longest_listen), 0.0)
+  harp.play(edit sound)
+  sound
+}
+
+pub fn prediction(line: Line) -> Text {
+  pitch = line.bare_pitch()
+  "With no pegs, this line should sound {pitch.to_fixed(2)} Hz ({note_name(pitch)}).\n"
+}
+
+// Draws the line between its posts, with an o for each peg and a v above the pluck.
+pub fn picture(line: Line, pluck: Micrometers) -> Text {
+  var cord = List.filled(picture_width, "-")
+  for peg in line.pegs { cord[column(line, peg.position)] = "o" }
+  " {" ".repeat(column(line, pluck))}v\n|{cord.join("")}|\n"
+}
+
+const picture_width = 60
+
+fn column(line: Line, position: Micrometers) -> Int { position * picture_width / line.length }
+
+pub fn frequencies(line: Line, sound: [F64], count: Int) -> Text {
+  seconds_needed = fewest_periods / line.bare_pitch()
+  if F64(sound.size) / F64(sample_rate) < seconds_needed {
+    seconds = (100.0 * seconds_needed).ceil() / 100.0
+    return "The sound is too short to measure so low a line. That takes at least "
+      + "--seconds {seconds} and --ring {max(2.0 * seconds, 0.1)}.\n"
+  }
+
+  floor = spectrum.lowest_measurable(sound.size).to_fixed(2)
+  peaks = spectrum.strongest(sound, count)
+  if peaks.is_empty() { return "No frequency above {floor} Hz stands out.\n" }
+
+  var rows: List<List<Text>> = [["Hz", "x bare", "note", "dB"]]
+  for peak in peaks { rows.push(row(peak, line.bare_pitch())) }
+  "Strongest frequencies above {floor} Hz:\n"
+    + unicode.format_table(rows, [:right, :right, :left, :right, :left])
+}
+
+fn row(peak: Peak, bare_pitch: F64) -> List<Text> {
+  bar = ((peak.level - faintest_level) / 2.0).to_int_clamped(1, 30)
+  [
+    peak.hertz.to_fixed(2),
+    (peak.hertz / bare_pitch).to_fixed(3),
+    note_name(peak.hertz),
+    (peak.level.round_to(1) + 0.0).to_fixed(1),  // Adding zero turns -0.0 into 0.0.
+    "#".repeat(bar),
+  ]
+}
+
+const note_names: List<Text> = ["C", "C#", "D", "D#", "E", "F", "F#", "G", "G#", "A", "A#", "B"]
+
+// The nearest note in equal temperament, and how many cents sharp or flat of it the frequency is.
+fn note_name(hertz: F64) -> Text {
+  // A4 is 440 Hz, and 57 semitones above C0, which is about the lowest note that anyone can hear.
+  above_c0 = (5700.0 + 1200.0 * (hertz / 440.0).log2()).round().to_int() else panic("no frequency")
+  semitones = (above_c0 + 50).floor_div(100)
+  if semitones < 0 { return "below hearing" }
+
+  name = "{note_names[semitones % 12]}{semitones / 12}"
+  cents = above_c0 - 100 * semitones
+  if cents == 0 { name } else if cents > 0 { "{name} +{cents}c" } else { "{name} {cents}c" }
+}

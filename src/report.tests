@@ -1,0 +1,57 @@
+import ./harp { pluck }
+import ./line { Peg }
+
+test "notes are named" {
+  expect note_name(440.0) == "A4"
+  expect note_name(261.63) == "C4"
+  expect note_name(246.94) == "B3"
+  expect note_name(550.0) == "C#5 -14c"
+  expect note_name(330.0) == "E4 +2c"
+  expect note_name(16.35) == "C0"
+  expect note_name(15.0) == "below hearing"
+}
+
+test "the picture has room for a peg or a pluck at either end" {
+  var line = Line(2_000_000, 484.0, 2.5)
+  for position in [19_000, 1_000_000, 1_981_000] { line.clip(Peg { position, weight: 3.0 }) }
+  cord = "|o{"-".repeat(29)}o{"-".repeat(28)}o|\n"
+  expect picture(line, 1) == " v\n{cord}"
+  expect picture(line, 1_999_999) == "{" ".repeat(60)}v\n{cord}"
+}
+
+type Length = Int where 1_400_000 <= it <= 20_000_000
+type Percent = Int where 1 <= it <= 99
+
+// These are the worst conditions that get a table: the fewest periods, and the fastest fade.
+test "the shortest sound that's measured gives the pitch within a cent, and only harmonics" (
+  length: Length,
+  at: Percent,
+) {
+  line = Line(length, 484.0, 2.5)
+  ring = 2.0 * fewest_periods / line.bare_pitch()
+  peaks = spectrum.strongest(listen(pluck(line, length * at / 100, ring), 1 << 30, ring), 1000)
+  expect (1200.0 * (peaks[0].hertz / line.bare_pitch()).log2()).abs() < 1.0
+  for i, peak in peaks {
+    harmonic = peak.hertz / line.bare_pitch()
+    if i > 0 {
+      expect harmonic - peaks[i - 1].hertz / line.bare_pitch() > 0.95
+    }
+
+    // Above this, first-order filters really do put the overtones a few cents out.
+    if peak.hertz < 5000.0 { expect (harmonic - harmonic.round()).abs() < 0.05 }
+  }
+}
+
+test "a sound that's too short gets advice that works, in place of a table" {
+  line = Line(44_000_000, 484.0, 2.5)
+  harp = pluck(line, 4_400_000, 3.2)
+  expect frequencies(line, listen(harp, 76_799, 3.2), 1)
+    == "The sound is too short to measure so low a line. That takes at least "
+      + "--seconds 1.6 and --ring 3.2.\n"
+  expect frequencies(line, listen(harp, 76_800, 3.2), 1).contains("5.00   1.000  below hearing")
+}
+
+test "silence has no table" {
+  expect frequencies(Line(2_000_000, 484.0, 2.5), List.filled(4800, 0.0), 8)
+    == "No frequency above 50.00 Hz stands out.\n"
+}
