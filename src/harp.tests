@@ -28,7 +28,7 @@ type Percent = Int where 1 <= it <= 99
 fn check_pitch(length: Micrometers, tension: F64, density: F64, at: Percent, ring: RingSeconds) {
   predicted = (tension / (density / 1000.0)).sqrt() / (2.0 * F64(length) / 1e6)
   sound = sound_of(Line(length, tension, density), length * at / 100, ring, 12.0 / predicted)
-  expect cents_apart(spectrum.strongest(sound, 1000)[0].hertz, predicted) < 0.1
+  expect cents_apart(spectrum.peaks(sound)[0].hertz, predicted) < 0.1
 }
 
 test "a bare line sounds its predicted pitch, to a tenth of a cent" (
@@ -53,7 +53,7 @@ test "the highest lines are in tune, with the most and the least damping" {
 test "a line at 1 Hz is in tune" { check_pitch(220_000_000, 484.0, 2.5, 15, ring: 30.0) }
 
 test "a bare line's overtones are harmonics, as loud as a plucked string's" {
-  peaks = spectrum.strongest(sound_of(two_meters(), 130_000, 1000.0, 0.2), 10)
+  peaks = spectrum.strongest(spectrum.peaks(sound_of(two_meters(), 130_000, 1000.0, 0.2)), 10)
   expect peaks.size == 10
   for i, peak in peaks {
     n = F64(i + 1)
@@ -64,7 +64,7 @@ test "a bare line's overtones are harmonics, as loud as a plucked string's" {
 }
 
 test "a pluck in the middle has no even harmonics" {
-  peaks = spectrum.strongest(sound_of(two_meters(), 1_000_000, 4.0, 0.2), 4)
+  peaks = spectrum.strongest(spectrum.peaks(sound_of(two_meters(), 1_000_000, 4.0, 0.2)), 4)
   expect peaks.map(peak => peak.hertz.round()) == [110.0, 330.0, 550.0, 770.0]
 }
 
@@ -97,13 +97,13 @@ fn ideal(line: Line) -> IdealString {
 
 test "one peg lowers the note as theory says" (place: Place, weight: Weight) {
   line = pegged([(place, weight)])
-  peaks = spectrum.strongest(sound_of(line, 290_000, 4.0, 0.5), 1000)
+  peaks = spectrum.peaks(sound_of(line, 290_000, 4.0, 0.5))
   expect cents_apart(peaks[0].hertz, ideal(line).mode(1)) < 0.1
 }
 
 test "a dozen pegs sound the first twelve modes that theory gives" {
   line = pegged(List.filled_by(12, i => (100 + 151 * i + i * i % 7, 1.0 + F64(i % 3) / 4.0)))
-  peaks = spectrum.strongest(sound_of(line, 50_000, 10.0, 2.0), 1000)
+  peaks = spectrum.peaks(sound_of(line, 50_000, 10.0, 2.0))
   for i in 0..12 {
     expect cents_apart(peaks[i].hertz, ideal(line).mode(i + 1)) < 1.0
   }
@@ -113,7 +113,7 @@ test "a dozen pegs sound the first twelve modes that theory gives" {
 // simulation's own error, which grows with the square of the frequency.
 test "every peak is one of the line's modes" (pegs: List<(Place, Weight)>, at: Percent) {
   line = pegged(pegs.map(((place, weight)) => (place, weight)))
-  for peak in spectrum.strongest(sound_of(line, 20_000 * at, 1.0, 0.5), 1000) {
+  for peak in spectrum.peaks(sound_of(line, 20_000 * at, 1.0, 0.5)) {
     tolerance = 8.0 + peak.hertz * (peak.hertz / 10_000.0).powi(2)
     expect ideal(line).has_mode_between(peak.hertz - tolerance, peak.hertz + tolerance)
   }
@@ -122,7 +122,10 @@ test "every peak is one of the line's modes" (pegs: List<(Place, Weight)>, at: P
 test "moving a peg by a ninth of a sample always shifts the note" {
   var previous = 110.0
   for place in 500..=520 {
-    hertz = spectrum.strongest(sound_of(pegged([(place, 3.0)]), 290_000, 4.0, 0.2), 9)[0].hertz
+    hertz = spectrum.strongest(
+      spectrum.peaks(sound_of(pegged([(place, 3.0)]), 290_000, 4.0, 0.2)),
+      9,
+    )[0].hertz
     expect hertz < previous
     previous = hertz
   }
@@ -161,7 +164,10 @@ test "a dead sound never turns into slow subnormal floats" {
 }
 
 test "the heaviest damping leaves the overtones in tune" {
-  for peak in spectrum.strongest(sound_of(Line(1_400_000, 484.0, 2.5), 14_000, 0.1, 0.06), 20) {
+  for peak in spectrum.strongest(
+    spectrum.peaks(sound_of(Line(1_400_000, 484.0, 2.5), 14_000, 0.1, 0.06)),
+    20,
+  ) {
     harmonic = peak.hertz / (440.0 / 2.8)
     expect cents_apart(harmonic, harmonic.round()) < 1.0
   }

@@ -87,7 +87,7 @@ test "it reports the strongest frequencies" with scenarios {
 
            v
     |------------------------------o-----------------------------|
-    Strongest frequencies above 10.00 Hz:
+    The lowest frequency above 10.00 Hz is 60.25 Hz (B1 -42c). The strongest are:
         Hz  x bare  note       dB
     220.00   2.000  A3        0.0  ##############################
     239.89   2.181  B3 -50c  -0.8  #############################

@@ -21,8 +21,7 @@ pub fn listen(take harp: Harp, sample_count: Size, ring: RingSeconds) -> List<F6
 }
 
 pub fn prediction(line: Line) -> Text {
-  pitch = line.bare_pitch()
-  "With no pegs, this line should sound {pitch.to_fixed(2)} Hz ({note_name(pitch)}).\n"
+  "With no pegs, this line should sound {with_note(line.bare_pitch())}.\n"
 }
 
 // Draws the line between its posts, with an o for each peg and a v above the pluck.
@@ -45,14 +44,18 @@ pub fn frequencies(line: Line, sound: [F64], count: Int) -> Text {
   }
 
   floor = spectrum.lowest_measurable(sound.size).to_fixed(2)
-  peaks = spectrum.strongest(sound, count)
-  if peaks.is_empty() { return "No frequency above {floor} Hz stands out.\n" }
+  peaks = spectrum.peaks(sound)
+  lowest = peaks.first() else return "No frequency above {floor} Hz stands out.\n"
 
   var rows: List<List<Text>> = [["Hz", "x bare", "note", "dB"]]
-  for peak in peaks { rows.push(row(peak, line.bare_pitch())) }
-  "Strongest frequencies above {floor} Hz:\n"
+  for peak in spectrum.strongest(peaks, count) { rows.push(row(peak, line.bare_pitch())) }
+
+  // Pegs often leave the note itself too weak for the table.
+  "The lowest frequency above {floor} Hz is {with_note(lowest.hertz)}. The strongest are:\n"
     + unicode.format_table(rows, [:right, :right, :left, :right, :left])
 }
+
+fn with_note(hertz: F64) -> Text { "{hertz.to_fixed(2)} Hz ({note_name(hertz)})" }
 
 fn row(peak: Peak, bare_pitch: F64) -> List<Text> {
   bar = ((peak.level - faintest_level) / 2.0).to_int_clamped(1, 30)

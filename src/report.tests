@@ -29,7 +29,7 @@ test "the shortest sound that's measured gives the pitch within a cent, and only
 ) {
   line = Line(length, 484.0, 2.5)
   ring = 2.0 * fewest_periods / line.bare_pitch()
-  peaks = spectrum.strongest(listen(pluck(line, length * at / 100, ring), 1 << 30, ring), 1000)
+  peaks = spectrum.peaks(listen(pluck(line, length * at / 100, ring), 1 << 30, ring))
   expect (1200.0 * (peaks[0].hertz / line.bare_pitch()).log2()).abs() < 1.0
   for i, peak in peaks {
     harmonic = peak.hertz / line.bare_pitch()

@@ -19,35 +19,36 @@ pub fn lowest_measurable(sample_count: Size) -> F64 {
   F64(fewest_cycles * sample_rate) / F64(sample_count)
 }
 
-// Returns up to `count` of the strongest peaks, from the lowest frequency to the highest.
-pub fn strongest(sound: [F64], count: Int) -> List<Peak> {
-  var peaks = all_peaks(sound)
-  peaks.sort_by(peak => -peak.level)
-  peaks.truncate(min(count, peaks.size))
-  top = peaks.first()?.level else return []
-  peaks.map(peak => Peak { ..peak, level: peak.level - top }).sorted_by(peak => peak.hertz)
+// Keeps up to `count` of the strongest peaks, from the lowest frequency to the highest.
+pub fn strongest(found: [Peak], count: Int) -> List<Peak> {
+  found
+    .sorted_by(peak => -peak.level)
+    .first_items(min(count, found.size))
+    .sorted_by(peak => peak.hertz)
 }
 
-fn all_peaks(sound: [F64]) -> List<Peak> {
+// Returns every peak that stands out, from the lowest frequency to the highest.
+pub fn peaks(sound: [F64]) -> List<Peak> {
   // Padding to twice the length puts enough bins on each peak for a parabola to fit it closely.
   var size: Size = 2
   while size < 2 * sound.size { size *= 2 }
   levels = fourier.power_spectrum(windowed(sound), size).map(power => 10.0 * power.log10())
   threshold = (levels.max() else panic("a spectrum has a bin for zero")) + faintest_level
 
-  var peaks = List<Peak>()
+  var found = List<Peak>()
   for bin in 1..levels.size - 1 {
     (below, level, above) = (levels[bin - 1], levels[bin], levels[bin + 1])
     if level > threshold and level > below and level >= above {
       offset = 0.5 * (below - above) / (below - 2.0 * level + above)
       hertz = (F64(bin) + offset) * F64(sample_rate) / F64(size)
       if hertz >= lowest_measurable(sound.size) {
-        peaks.push(Peak { hertz, level: level - 0.25 * (below - above) * offset })
+        found.push(Peak { hertz, level: level - 0.25 * (below - above) * offset })
       }
     }
   }
 
-  peaks
+  top = found.max_by(peak => peak.level)?.level else return []
+  found.map(peak => Peak { ..peak, level: peak.level - top })
 }
 
 // Applies Nuttall's window, which falls smoothly to zero and so hides the pluck's sudden start.

@@ -15,22 +15,22 @@ type Hertz = F64 where 60.0 <= it <= 20_000.0
 type Fall = F64 where 0.0 <= it <= 100.0
 
 test "a fading tone gives one peak, within a hundredth of a bin" (hertz: Hertz, fall: Fall) {
-  peaks = strongest(tones([(hertz, 0.3)], fall), 10)
-  expect peaks.size == 1
-  expect (peaks[0].hertz - hertz).abs() < 0.1
-  expect peaks[0].level == 0.0
+  found = peaks(tones([(hertz, 0.3)], fall))
+  expect found.size == 1
+  expect (found[0].hertz - hertz).abs() < 0.1
+  expect found[0].level == 0.0
 }
 
 test "the strongest tones are kept, in order of frequency" {
   sound = tones([(233.0, 0.1), (1000.5, 0.01), (3111.0, 1.0), (7000.0, 0.0001)])
-  rounded = strongest(sound, 10).map(peak => (peak.hertz.round_to(1), peak.level.round_to(1)))
+  rounded = peaks(sound).map(peak => (peak.hertz.round_to(1), peak.level.round_to(1)))
   expect rounded == [(233.0, -20.0), (1000.5, -40.0), (3111.0, 0.0)]
-  expect strongest(sound, 2).map(peak => peak.hertz.round()) == [233.0, 3111.0]
+  expect strongest(peaks(sound), 2).map(peak => peak.hertz.round()) == [233.0, 3111.0]
 }
 
 test "nothing is found in silence, a steady offset or a tone that's too slow to measure" {
-  expect strongest([], 10) == []
-  expect strongest([1.0], 10) == []
-  expect strongest(tones([]), 10) == []
-  expect strongest(tones([(each(0.0, 12.0, 45.0), 1.0)]), 10) == []
+  expect peaks([]) == []
+  expect peaks([1.0]) == []
+  expect peaks(tones([])) == []
+  expect peaks(tones([(each(0.0, 12.0, 45.0), 1.0)])) == []
 }
