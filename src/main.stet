@@ -61,7 +61,7 @@ fn run(options: Options, out: Path) -> Text {
   plucked = harp.pluck(line, position, options.ring)
   io.save_with(out, add => {
     add(wav.header(sample_count))
-    recording.record(plucked, sample_count, add)
+    recording.record(plucked, sample_count, add: add)
   })
 
   sound = report.listen(plucked, sample_count, options.ring)

@@ -15,8 +15,7 @@ pub Waves is vector
 const still = Waves { rightward: 0.0, leftward: 0.0 }
 
 pub type Stretch {
-  // The two delay lines are equally long, so they're interleaved and share one head. Each step then
-  // does the same to both, with one vector instruction.
+  // The two delay lines are equally long, so they're interleaved and share one head.
   cells: List<Waves>,
   head: Size = 0,  // the oldest cell, which is read and then overwritten
   delay: F64,      // in samples, including the filters
