@@ -22,6 +22,7 @@ data Options {
   pluck: Meters?,                // where to pluck it, by default a tenth of the way along
   ring: RingSeconds = 4.0,       // how long a pluck takes to fall by 60 dB
   seconds: Seconds?,             // how long to record a pluck, by default as long as it rings
+  one_by_one: Bool,              // pluck the bare line, and again as each peg is clipped on
   top: Count = 8,                // how many frequencies to list
   out: cli.File?,                // where to save the sound, by default harp.wav
 }
@@ -38,35 +39,60 @@ Options is cli.Cli {
   out as "-o --out FILE"
 }
 
-type Mistake = pluck_off_the_line(length: Int)
+type Mistake = pluck_off_the_line(length: Int) | too_long
 
 Mistake is Shown {
   fn text(self) -> Text {
     match self {
       :pluck_off_the_line(length) =>
         "--pluck must be between the posts, which are at 0 and {meters(length)} m"
+      :too_long => "the sound would be longer than the 12 hours that a WAV file can hold"
     }
   }
 }
 
+// Visits the line as it is for each pluck, with the peg that was just clipped on if they're being
+// added one by one.
+fn for_each_pluck<E>(options: Options, take line: Line, visit: fn(Line, Peg?) fails E) {
+  if options.one_by_one { visit(line, none) }
+  for peg in options.pegs {
+    line.clip(peg)
+    if options.one_by_one { visit(line, peg) }
+  }
+
+  if not options.one_by_one { visit(line, none) }
+}
+
 // Saves the sound, and returns the report.
 fn run(options: Options, out: Path) -> Text {
-  var line = Line(micrometers(options.length), options.tension, options.density)
-  for peg in options.pegs { line.clip(peg) }
-  position = if options.pluck is some(distance) { micrometers(distance) } else { line.length / 10 }
-  if not (0 < position < line.length) { fail Mistake.pluck_off_the_line(line.length) }
+  bare = Line(micrometers(options.length), options.tension, options.density)
+  position = if options.pluck is some(distance) { micrometers(distance) } else { bare.length / 10 }
+  if not (0 < position < bare.length) { fail Mistake.pluck_off_the_line(bare.length) }
+
+  // This also tries every peg, so that a bad one is refused before any sound is made.
+  var plucks = 0
+  for_each_pluck(options, bare, (_, _) => plucks += 1)
 
   seconds = options.seconds else options.ring
   sample_count = (seconds * F64(sample_rate)).round().to_int() else panic("Seconds is in range")
-  plucked = harp.pluck(line, position, options.ring)
+  total = wav.SampleCount.of(plucks * sample_count) else fail Mistake.too_long
+
+  var text = report.prediction(bare)
   io.save_with(out, add => {
-    add(wav.header(sample_count))
-    recording.record(plucked, sample_count, add: add)
+    add(wav.header(total))
+    for_each_pluck(options, bare, (line, newest) => {
+      plucked = harp.pluck(line, position, options.ring)
+      recording.record(plucked, sample_count, add: add)
+
+      text.add("\n")
+      if newest is some(peg) { text.add(report.clipping(peg)) }
+      text.add(report.picture(line, position))
+      sound = report.listen(plucked, sample_count, options.ring)
+      text.add(report.frequencies(line, sound, options.top))
+    })
   })
 
-  sound = report.listen(plucked, sample_count, options.ring)
-  "{report.prediction(line)}\n{report.picture(line, position)}"
-    + report.frequencies(line, sound, options.top)
+  text
 }
 
 fn main() -> u8 {

@@ -99,3 +99,29 @@ test "it reports the strongest frequencies" with scenarios {
     expect run_command("1:5 -s 0.5 --top 3") == CommandResult { stdout: "{expected}\n" }
   })
 }
+
+test "one by one, it plays the bare line and then adds each peg in the order given" with scenarios {
+  with_tool(() => {
+    output = run_command("--one-by-one 1.2:4 0.5 -s 0.1").stdout
+    var sounds = wav.header(3 * 4800)
+    for pegs in ["", "1.2:4", "1.2:4 0.5"] {
+      alone = run_command("-s 0.1 -o alone.wav {pegs}").stdout
+      sounds.extend(saved("alone.wav")[44..])
+      expect output.contains(alone.split_text("\n\n").get(1) else panic("there's a table"))
+    }
+
+    expect saved("harp.wav") == sounds
+    expect output.lines().filter(each => each.starts_with("Clip"))
+      == ["Clip on 4 g at 1.2 m:", "Clip on 3 g at 0.5 m:"]
+  })
+}
+
+test "one by one, a bad last peg or too long a total is refused at once" with scenarios {
+  with_tool(() => {
+    expect_refusal("--one-by-one -s 9000 1 2.5", "the peg at 2.5 m is past the end of the line")
+    expect_refusal(
+      "--one-by-one -s 23000 1",
+      "the sound would be longer than the 12 hours that a WAV file can hold",
+    )
+  })
+}

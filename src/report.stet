@@ -2,7 +2,7 @@
 import unicode
 import ./damping { RingSeconds }
 import ./harp { Harp }
-import ./line { Line, Micrometers, sample_rate }
+import ./line { Line, Micrometers, Peg, meters, sample_rate }
 import ./spectrum { Peak, faintest_level }
 
 // With fewer periods than this, neighboring harmonics blur into peaks that aren't really there.
@@ -23,6 +23,8 @@ pub fn listen(take harp: Harp, sample_count: Size, ring: RingSeconds) -> List<F6
 pub fn prediction(line: Line) -> Text {
   "With no pegs, this line should sound {with_note(line.bare_pitch())}.\n"
 }
+
+pub fn clipping(peg: Peg) -> Text { "Clip on {peg.weight} g at {meters(peg.position)} m:\n" }
 
 // Draws the line between its posts, with an o for each peg and a v above the pluck.
 pub fn picture(line: Line, pluck: Micrometers) -> Text {

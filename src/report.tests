@@ -1,5 +1,4 @@
 import ./harp { pluck }
-import ./line { Peg }
 
 test "notes are named" {
   expect note_name(440.0) == "A4"
