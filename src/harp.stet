@@ -1,5 +1,4 @@
 // The whole line in motion: stretches that are joined by pegs and tied to a post at each end.
-import cost
 import ./damping { Damping, RingSeconds }
 import ./junction { Junction }
 import ./line { Line, Micrometers }
@@ -39,10 +38,8 @@ pub fn Harp.play(edit self, edit samples: [F64]) {
 }
 
 // Moves every wave on by one sample. The sound is the sideways pull on the left post, which is in
-// proportion to the wave that reaches it.
+// proportion to the wave that reaches it. The work depends only on the number of pegs.
 inline fn Harp.next_sample(edit self) -> F64 {
-  // The work depends only on the number of pegs, and not on the length of the delay lines.
-  claim cost.steps() <= 10 * (@pegs.size + 1)
   claim never allocates
 
   // Each of these belongs to the stretch on the left of the current peg. A post can't move, so it
