@@ -12,3 +12,13 @@
 5. The frequencies that I'm told about are really in the sound.
 6. A longer or slacker line costs no more work per sample, and a minute with a dozen pegs takes a second or two at most.
 7. I get a whole sound file that isn't clipped, or else my old file is left alone.
+
+## Other rules
+- Distances are rounded to the micrometer, and the smallest gap is rounded up to a whole millimeter.
+- The pluck has to be strictly between the posts, and may be on a peg.
+- Each pluck is scaled so that its loudest sample is 1 dB under full scale, so loudness can't be compared between plucks. Its last 5 ms are faded out.
+- `--one-by-one` adds the pegs in the order given, and `--seconds` is then the length of each pluck. Otherwise their order doesn't matter.
+- An existing output file is replaced. A sound that's too long for a WAV file, about 12 hours, is refused.
+- The report measures the start of each pluck: half the ring time, or 11 seconds, or the whole recording, whichever is shortest. Its levels are those of that part, relative to the strongest frequency.
+- The report leaves out what's over 60 dB below the loudest part of the spectrum, or has fewer than five cycles in the measured part. It says what that lowest measurable frequency is.
+- If the measured part has fewer than eight periods of the bare pitch, the sound is still saved, and the report says how long it needs to be in place of a table.
