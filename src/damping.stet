@@ -29,11 +29,12 @@ pub fn Damping.new(ring: RingSeconds, pitch: F64) -> Damping {
   Damping { fade: (-loss).exp(), treble_loss: min(loss / (treble * treble), most_treble_loss) }
 }
 
-pub fn radians_per_sample(hertz: F64) -> F64 { tau * hertz / F64(sample_rate) }
+// How long it takes for the fade to shrink everything to this share of what it was.
+pub fn Damping.samples_to_fade_by(self, share: F64) -> Size {
+  (share.ln() / @fade.ln()).ceil().to_int(0, 1 << 56) else panic("the share is between 0 and 1")
+}
 
-// Adding this and taking it away again rounds what's left of a dead sound to zero. Otherwise it
-// would decay into subnormal floats, which many processors handle far more slowly.
-pub const hush = 1e-100
+pub fn radians_per_sample(hertz: F64) -> F64 { tau * hertz / F64(sample_rate) }
 
 test "the fade comes to 60 dB in the ring time" {
   expect Damping(2.0, 110.0).fade.powi(2 * sample_rate).is_near(0.001, 1e-9)

@@ -1,30 +1,93 @@
 // The whole line in motion: stretches that are joined by pegs and tied to a post at each end.
+import ./bank { Bank, Circle }
 import ./damping { Damping, RingSeconds }
-import ./junction { Junction }
+import ./junction { Junctions }
 import ./line { Line, Micrometers }
-import ./stretch { Stretch, Waves }
+import ./row { Row, row_of, row_size, zeros }
+import ./stretch { Stretch }
 
-// Peg i joins stretch i to stretch i + 1.
-pub type Harp { stretches: List<Stretch>, pegs: List<Junction> }
-  claim @stretches.size == @pegs.size + 1
+// Eight stretches, and the junction at the left end of each. Every junction is between an even
+// stretch and an odd one. The even ones' ends are in the same lanes as their junctions, and the odd
+// ones' are a lane out, so that the last of them meets the next section's first junction.
+//
+//     junction  0       1       2       3       4       5       6       7       0
+//     even      0 ----- 1       2 ----- 3       4 ----- 5       6 ----- 7
+//     odd               0 ----- 1       2 ----- 3       4 ----- 5       6 ----- 7
+type Section { even: Bank, odd: Bank, junctions: Junctions }
+
+type SectionWaves { even: Row = zeros, odd: Row = zeros }
+
+inline fn Section.oldest(self, cells: [F64], circle: Circle) -> SectionWaves {
+  SectionWaves { even: @even.oldest(cells, circle), odd: @odd.oldest(cells, circle) }
+}
+
+inline fn Section.arrivals(edit self, oldest: SectionWaves, fade: F64) -> SectionWaves {
+  SectionWaves { even: @even.arrivals(oldest.even, fade), odd: @odd.arrivals(oldest.odd, fade) }
+}
+
+// Scatters the waves that have arrived, and sends the even stretches theirs. Returns those for the
+// odd stretches, by junction. `before` is what arrived in the previous section's odd stretches.
+inline fn Section.scatter(
+  edit self,
+  before: Row,
+  arriving: SectionWaves,
+  fade: F64,
+  edit cells: [F64],
+  circle: Circle,
+) -> Row {
+  from_odd = row_of(k => if k == 0 { before[row_size - 1] } else { arriving.odd[k - 1] })
+  (to_even, to_odd) = @junctions.scatter(arriving.even, from_odd, fade)
+  @even.send(edit cells, circle, k => to_even[k])
+  to_odd
+}
+
+// Takes what `scatter` returned for this section and for the next.
+inline fn Section.send_odd(self, own: Row, next: Row, edit cells: [F64], circle: Circle) {
+  @odd.send(edit cells, circle, k => if k == row_size - 1 { next[0] } else { own[k + 1] })
+}
+
+// Junction 0 is the left post, junction i + 1 is peg i, and any after the last peg are posts.
+pub type Harp {
+  sections: List<Section>,
+  cells: List<F64>,
+  circle: Circle,
+  fade: F64,
+  samples_to_rest: Size,
+}
+
+// A line that has faded by this much is at rest. Otherwise it would decay into subnormal floats,
+// which many processors handle far more slowly.
+const fade_at_rest = 1e-100
 
 // Pulls the line aside at one point, which makes it a triangle, and lets it go.
 pub fn pluck(line: Line, position: Micrometers, ring: RingSeconds) -> Harp {
   require 0 < position < line.length
 
-  claim result.pegs.size == line.pegs.size
+  // There's a junction for the left post and for every peg, and no section to spare.
+  tested claim result.sections.size == line.pegs.size / row_size + 1
 
   damping = Damping(ring, line.bare_pitch())
   corner = line.samples_along(position)
   length = line.samples_along(line.length)
-  stretches = line.stretch_ends().map(((start, end)) => {
-    var stretch = Stretch(line.samples_along(end - start), line.bare_pitch(), damping)
-    stretch.hold(distance => triangle(line.samples_along(start) + distance, corner, length))
-    stretch
+  ends = line.stretch_ends()
+  var cells = List<F64>()
+  sections = List.filled_by(ends.size.ceil_div(row_size), number => {
+    var even = List<Stretch>(), odd = List<Stretch>(), junctions = Junctions()
+    for lane, (start, end) in ends.chunk_up_to(number, row_size) {
+      var stretch = Stretch(line.samples_along(end - start), line.bare_pitch(), damping)
+      stretch.hold(distance => triangle(line.samples_along(start) + distance, corner, length))
+      if lane % 2 == 0 { even.push(stretch) } else { odd.push(stretch) }
+      if line.pegs.get(number * row_size + lane - 1) is some(peg) {
+        junctions.make_peg(lane, peg.weight / line.grams_per_sample())
+      }
+    }
+
+    Section { even: Bank(even, edit cells), odd: Bank(odd, edit cells), junctions }
   })
 
-  pegs = line.pegs.map(peg => Junction(peg.weight / line.grams_per_sample(), damping))
-  Harp { stretches, pegs }
+  circle = Circle(edit cells)
+  samples_to_rest = damping.samples_to_fade_by(fade_at_rest)
+  Harp { sections, cells, circle, fade: damping.fade, samples_to_rest }
 }
 
 // The height is the length, so that the waves are of a similar size on any line.
@@ -32,30 +95,125 @@ fn triangle(distance: F64, corner: F64, length: F64) -> F64 {
   length * min(distance / corner, (length - distance) / (length - corner))
 }
 
-// Fills the buffer with the next part of the sound.
+// Fills the buffer with the next part of the sound. That's the sideways pull on the left post,
+// which is in proportion to the wave that reaches it. The work for each sample depends only on the
+// number of pegs.
 pub fn Harp.play(edit self, edit samples: [F64]) {
-  for edit sample in samples { sample = @next_sample() }
-}
-
-// Moves every wave on by one sample. The sound is the sideways pull on the left post, which is in
-// proportion to the wave that reaches it. The work depends only on the number of pegs.
-inline fn Harp.next_sample(edit self) -> F64 {
   claim never allocates
 
-  // Each of these belongs to the stretch on the left of the current peg. A post can't move, so it
-  // sends a wave back upside down.
-  var arriving = @stretches[0].arrivals()
-  var rightward = -arriving.leftward
-  pull = arriving.leftward
+  count = min(samples.size, @samples_to_rest)
+  @samples_to_rest -= count
+  samples[count..].fill(0.0)
 
-  for i in 0..@pegs.size {
-    beyond = @stretches[i + 1].arrivals()
-    leaving = @pegs[i].scatter(Waves { rightward: arriving.rightward, leftward: beyond.leftward })
-    @stretches[i].send(Waves { rightward, leftward: leaving.leftward })
-    arriving = beyond
-    rightward = leaving.rightward
+  edit moving = samples[..count]
+  @circle = match @sections.size {
+    1 => play_few<1>(edit @sections, edit @cells, @circle, @fade, edit moving)
+    2 => play_few<2>(edit @sections, edit @cells, @circle, @fade, edit moving)
+    3 => play_few<3>(edit @sections, edit @cells, @circle, @fade, edit moving)
+    else => play_many(edit @sections, edit @cells, @circle, @fade, edit moving)
+  }
+}
+
+// Plays a line that's short enough to be kept in registers, and returns where the circle stopped.
+// It's treated as a loop, in which the left post is also the junction after the last stretch.
+simd fn play_few<n>(
+  edit stored: [Section],
+  edit cells: [F64],
+  start: Circle,
+  fade: F64,
+  edit samples: [F64],
+) -> Circle {
+  require stored.size == n, cells.size > Int(start.last_cell) + row_size
+
+  var circle = start, sections = [stored[0]; n]
+  for i in 0..n { sections[i] = stored[i] }
+
+  for edit sample in samples {
+    var even = [zeros; n], odd = [zeros; n], leaving = [zeros; n]
+    for i in 0..n {
+      arriving = sections[i].arrivals(sections[i].oldest(cells, circle), fade)
+      (even[i], odd[i]) = (arriving.even, arriving.odd)
+    }
+
+    for i in 0..n {
+      arriving = SectionWaves { even: even[i], odd: odd[i] }
+      leaving[i] = sections[i].scatter(odd[(i + n - 1) % n], arriving, fade, edit cells, circle)
+    }
+
+    for i in 0..n {
+      sections[i].send_odd(leaving[i], leaving[(i + 1) % n], edit cells, circle)
+    }
+
+    sample = even[0][0]
+    circle.advance()
   }
 
-  @stretches[@pegs.size].send(Waves { rightward, leftward: -arriving.rightward })
-  pull
+  for i in 0..n { stored[i] = sections[i] }
+  circle
+}
+
+// Plays a longer line. Each step waits a long time for the one before, so to keep the processor
+// busy, one section is read while the one before it is filtered and the one before that scatters.
+simd fn play_many(
+  edit sections: [Section],
+  edit cells: [F64],
+  start: Circle,
+  fade: F64,
+  edit samples: [F64],
+) -> Circle {
+  require sections.size >= 3, cells.size > Int(start.last_cell) + row_size
+
+  var circle = start
+  last = sections.size - 1
+  for edit sample in samples {
+    first = sections[0].arrivals(sections[0].oldest(cells, circle), fade)
+    var arriving = sections[1].arrivals(sections[1].oldest(cells, circle), fade)
+    var oldest = sections[2].oldest(cells, circle)
+    var seam = Seam {
+      arrived: first.odd,
+      leaving: sections[0].scatter(zeros, first, fade, edit cells, circle),
+    }
+
+    sample = first.even[0]
+    for i in 1..last - 1 {
+      next_oldest = sections[i + 2].oldest(cells, circle)
+      next_arriving = sections[i + 1].arrivals(oldest, fade)
+      seam.cross(edit sections, i, arriving, fade, edit cells, circle)
+      (oldest, arriving) = (next_oldest, next_arriving)
+    }
+
+    final = sections[last].arrivals(oldest, fade)
+    seam.cross(edit sections, last - 1, arriving, fade, edit cells, circle)
+    seam.cross(edit sections, last, final, fade, edit cells, circle)
+
+    // If the last section is full, the right post comes after it, and sends a wave back upside
+    // down.
+    sections[last].send_odd(
+      seam.leaving,
+      row_of(k => -final.odd[row_size - 1 - k]),
+      edit cells,
+      circle,
+    )
+    circle.advance()
+  }
+
+  circle
+}
+
+// The waves of the odd stretches in the section that scattered last, which the next one needs.
+type Seam { arrived: Row, leaving: Row }
+
+// Scatters in section i, which lets the section before it finish.
+inline fn Seam.cross(
+  edit self,
+  edit sections: [Section],
+  i: Size,
+  arriving: SectionWaves,
+  fade: F64,
+  edit cells: [F64],
+  circle: Circle,
+) {
+  leaving = sections[i].scatter(@arrived, arriving, fade, edit cells, circle)
+  sections[i - 1].send_odd(@leaving, leaving, edit cells, circle)
+  self = Seam { arrived: arriving.odd, leaving }
 }

@@ -1,5 +1,6 @@
 import math { pi }
 import ./line { Peg, sample_rate }
+import ./plain
 import ./spectrum
 import ./theory { IdealString }
 
@@ -170,5 +171,31 @@ test "the heaviest damping leaves the overtones in tune" {
   ) {
     harmonic = peak.hertz / (440.0 / 2.8)
     expect cents_apart(harmonic, harmonic.round()) < 1.0
+  }
+}
+
+fn check_same_as_plain(line: Line, position: Micrometers, ring: RingSeconds, count: Size) {
+  var harp = pluck(line, position, ring), sound = List.filled(count, 0.0)
+  harp.play(edit sound[..count / 3])
+  harp.play(edit sound[count / 3..])
+  expect sound == plain.sound(line, position, ring, count)
+}
+
+test "every sample is exactly the plain simulation's" (
+  pegs: List<(Place, Magnitude)>,
+  position: PluckPosition,
+  ring: RingSeconds,
+) {
+  line = pegged(pegs.map(((place, magnitude)) => (place, F64(10).powi(magnitude))))
+  check_same_as_plain(line, position, ring, 1000)
+}
+
+test "that holds for any number of pegs, with even the shortest stretches" {
+  for count in 0..=65 {
+    for gap in [19, 29] {
+      line = pegged(List.filled_by(count, i => (gap * (i + 1) + i * i % (gap - 18), F64(i % 6))))
+      expect line.pegs.size == count
+      check_same_as_plain(line, 1_700_000, 4.0, 500)
+    }
   }
 }

@@ -4,24 +4,27 @@
 // Stepping that law by the trapezoidal rule makes the peg a third port, which hands its own wave
 // back one sample later (a wave digital filter). Like a real mass, it only stores energy for a
 // while, so it's stable at any weight.
-import ./damping { Damping, hush }
-import ./stretch { Waves }
+import ./row { Row, row_of, zeros }
 
-pub type Junction {
-  mobility: F64,  // from 1 for a weightless peg, down toward 0 for one that acts like a post
-  fade: F64,
-  own_wave: F64 = 0.0,
+// Eight junctions side by side. Each is a post, which can't move, until it's made a peg.
+pub type Junctions {
+  mobility: Row = zeros,  // from 1 for a weightless peg, down to 0 for a post
+  own_share: Row = zeros,
+  own_wave: Row = zeros,
 }
 
-// Returns a peg at rest. `weight` is a multiple of the weight of one sample's length of line.
-pub fn Junction.new(weight: F64, damping: Damping) -> Junction {
-  Junction { mobility: 1.0 / (1.0 + weight), fade: damping.fade }
+pub fn Junctions.new() -> Junctions { Junctions {} }
+
+// `weight` is a multiple of the weight of one sample's length of line.
+pub fn Junctions.make_peg(edit self, lane: Size, weight: F64) {
+  @mobility[lane] = 1.0 / (1.0 + weight)
+  @own_share[lane] = 2.0 * (1.0 - @mobility[lane])
 }
 
-// Takes the waves that reach the peg, and returns those that leave it.
-pub inline fn Junction.scatter(edit self, arriving: Waves) -> Waves {
-  velocity =
-    @mobility * (arriving.rightward + arriving.leftward) + 2.0 * (1.0 - @mobility) * @own_wave
-  @own_wave = (velocity - @own_wave) * @fade + hush - hush
-  Waves { rightward: velocity - arriving.leftward, leftward: velocity - arriving.rightward }
+// Takes the waves that reach each junction from its two sides, and returns those that leave it on
+// the same sides. It doesn't matter which side is the left.
+pub inline fn Junctions.scatter(edit self, one: Row, other: Row, fade: F64) -> (Row, Row) {
+  velocity = row_of(k => @mobility[k] * (one[k] + other[k]) + @own_share[k] * @own_wave[k])
+  @own_wave = row_of(k => (velocity[k] - @own_wave[k]) * fade)
+  (row_of(k => velocity[k] - one[k]), row_of(k => velocity[k] - other[k]))
 }

@@ -5,7 +5,7 @@
 // - The fractional tap, a first-order allpass filter, delays it by a further 0.5 to 1.5 samples.
 //   Linear interpolation would dull the sound by an amount that depended on just where a peg sat.
 // - A one-pole lowpass filter takes off as much treble as that length of line would.
-import ./damping { Damping, hush, radians_per_sample }
+import ./damping { Damping, radians_per_sample }
 
 // The sideways velocity that each of the two waves gives the line.
 pub data Waves { rightward: F64, leftward: F64 }
@@ -14,11 +14,10 @@ pub Waves is vector
 
 const still = Waves { rightward: 0.0, leftward: 0.0 }
 
-pub type Stretch {
-  // The two delay lines are equally long, so they're interleaved and share one head.
-  cells: List<Waves>,
-  head: Size = 0,  // the oldest cell, which is read and then overwritten
-  delay: F64,      // in samples, including the filters
+// A stretch as it is before it moves. A Bank sets it in motion.
+pub data Stretch {
+  cells: List<Waves>,  // the two delay lines, starting with the waves that leave them first
+  delay: F64,          // in samples, including the filters
   fade: F64,
   cells_fade: F64,  // the fade for the whole trip through the cells, applied as a wave enters
   tap: F64,
@@ -26,7 +25,6 @@ pub type Stretch {
   lowpass: F64,
   lowpass_state: Waves = still,
 }
-  claim @head < @cells.size
 
 // Returns a stretch at rest that takes `delay` samples to cross. The filters' delay varies a little
 // with frequency, so it's made exact at `pitch`.
@@ -59,7 +57,6 @@ pub fn Stretch.new(delay: F64, pitch: F64, damping: Damping) -> Stretch {
 pub fn Stretch.hold(edit self, height: fn(F64) -> F64) {
   whole = F64(@cells.size)
   fraction = @delay - whole
-  @head = 0
   for wait, edit cell in @cells {
     ahead = F64(wait)  // the distance to the filters
     cell = Waves {
@@ -76,20 +73,4 @@ pub fn Stretch.hold(edit self, height: fn(F64) -> F64) {
 
   @tap_state = in_filters * (1.0 - @tap)
   @lowpass_state = in_filters * @lowpass
-}
-
-// Returns the waves that reach the two ends in this sample. Call `send` before the next one.
-pub inline fn Stretch.arrivals(edit self) -> Waves {
-  oldest = @cells[@head]
-  tapped = oldest * @tap + @tap_state
-  @tap_state = (oldest - tapped * @tap) * @fade
-  arriving = tapped * (1.0 - @lowpass) + @lowpass_state + hush - hush
-  @lowpass_state = arriving * (@lowpass * @fade)
-  arriving
-}
-
-// Starts a wave from each end, and moves on to the next sample.
-pub inline fn Stretch.send(edit self, waves: Waves) {
-  @cells[@head] = waves * @cells_fade
-  @head = if @head + 1 == @cells.size { 0 } else { @head + 1 }
 }

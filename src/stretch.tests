@@ -1,12 +1,27 @@
+import ./bank { Bank, Circle }
 import ./line { sample_rate }
 
-// Sends one click each way, and returns what arrives.
-fn clicks_through(take stretch: Stretch, count: Size) -> List<Waves> {
+// Sets the stretch moving, sends it `first` and then nothing, and returns what arrives.
+fn arrivals_after(stretch: Stretch, first: Waves, count: Size) -> List<Waves> {
+  var cells = List<F64>(), moving = Bank([stretch], edit cells)
+  var circle = Circle(edit cells)
   List.filled_by(count, i => {
-    arriving = stretch.arrivals()
-    stretch.send(if i == 0 { Waves { rightward: 1.0, leftward: -2.0 } } else { still })
-    arriving
+    arriving = moving.arrivals(moving.oldest(cells, circle), stretch.fade)
+    sent = if i == 0 { first } else { still }
+    moving.send(edit cells, circle, end => if end % 2 == 0 {
+      sent.rightward
+    } else {
+      sent.leftward
+    })
+
+    circle.advance()
+    Waves { rightward: arriving[1], leftward: arriving[0] }
   })
+}
+
+// Sends one click each way, and returns what arrives.
+fn clicks_through(stretch: Stretch, count: Size) -> List<Waves> {
+  arrivals_after(stretch, Waves { rightward: 1.0, leftward: -2.0 }, count)
 }
 
 // How much of a tone gets through, and how far its phase is from having been delayed by `delay`.
@@ -59,9 +74,8 @@ test "a straight slope is two steady waves, which only fade" (delay: Delay) {
   damping = Damping(1.0, 110.0)
   var stretch = Stretch(delay, 110.0, damping)
   stretch.hold(distance => 5.0 + 0.25 * distance)
-  for i in 0..stretch.cells.size {
-    arriving = stretch.arrivals() / damping.fade.powi(i)
-    stretch.send(still)
+  for i, waves in arrivals_after(stretch, still, stretch.cells.size) {
+    arriving = waves / damping.fade.powi(i)
     expect arriving.rightward.is_near(-0.25, 1e-9) and arriving.leftward.is_near(0.25, 1e-9)
   }
 }

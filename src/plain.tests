@@ -1,0 +1,69 @@
+// The plain versions of what has been tuned, for the tests to compare with.
+import ./damping { Damping, RingSeconds }
+import ./line { Line, Micrometers }
+import ./stretch { Stretch, Waves }
+
+// Adding this and taking it away again rounds what's left of a dead sound to zero.
+const hush = 1e-100
+
+// Simulates a pluck, one stretch and one peg at a time.
+pub fn sound(line: Line, position: Micrometers, ring: RingSeconds, count: Size) -> List<F64> {
+  damping = Damping(ring, line.bare_pitch())
+  corner = line.samples_along(position)
+  length = line.samples_along(line.length)
+  var stretches = line.stretch_ends().map(((start, end)) => {
+    var stretch = Stretch(line.samples_along(end - start), line.bare_pitch(), damping)
+    stretch.hold(distance => {
+      along = line.samples_along(start) + distance
+      length * min(along / corner, (length - along) / (length - corner))
+    })
+
+    stretch
+  })
+
+  var pegs = line.pegs.map(peg => {
+    Junction { mobility: 1.0 / (1.0 + peg.weight / line.grams_per_sample()), fade: damping.fade }
+  })
+
+  List.filled_by(count, time => {
+    // Each of these belongs to the stretch on the left of the current peg. A post can't move, so it
+    // sends a wave back upside down.
+    var arriving = arrivals(edit stretches[0], time)
+    var rightward = -arriving.leftward
+    pull = arriving.leftward
+
+    for i in 0..pegs.size {
+      beyond = arrivals(edit stretches[i + 1], time)
+      leaving = pegs[i].scatter(Waves { rightward: arriving.rightward, leftward: beyond.leftward })
+      send(edit stretches[i], time, Waves { rightward, leftward: leaving.leftward })
+      arriving = beyond
+      rightward = leaving.rightward
+    }
+
+    send(edit stretches[pegs.size], time, Waves { rightward, leftward: -arriving.rightward })
+    pull
+  })
+}
+
+fn arrivals(edit stretch: Stretch, time: Size) -> Waves {
+  oldest = stretch.cells[time % stretch.cells.size]
+  tapped = oldest * stretch.tap + stretch.tap_state
+  stretch.tap_state = (oldest - tapped * stretch.tap) * stretch.fade
+  arriving = tapped * (1.0 - stretch.lowpass) + stretch.lowpass_state + hush - hush
+  stretch.lowpass_state = arriving * (stretch.lowpass * stretch.fade)
+  arriving
+}
+
+fn send(edit stretch: Stretch, time: Size, waves: Waves) {
+  head = time % stretch.cells.size
+  stretch.cells[head] = waves * stretch.cells_fade
+}
+
+type Junction { mobility: F64, fade: F64, own_wave: F64 = 0.0 }
+
+fn Junction.scatter(edit self, arriving: Waves) -> Waves {
+  velocity =
+    @mobility * (arriving.rightward + arriving.leftward) + 2.0 * (1.0 - @mobility) * @own_wave
+  @own_wave = (velocity - @own_wave) * @fade + hush - hush
+  Waves { rightward: velocity - arriving.leftward, leftward: velocity - arriving.rightward }
+}
