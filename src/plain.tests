@@ -1,4 +1,4 @@
-// The plain versions of what has been tuned, for the tests to compare with.
+// The plain simulation, for the tests to compare with.
 import ./damping { Damping, RingSeconds }
 import ./line { Line, Micrometers }
 import ./stretch { Stretch, Waves }

@@ -1,3 +1,7 @@
+import ./line { Line, Peg }
+import ./plain
+import ./plain_spectrum
+
 // A tenth of a second of sine waves, each with a frequency and an amplitude, that fall by `fall`
 // dB.
 fn tones(parts: [(F64, F64)], fall: F64 = 0.0) -> List<F64> {
@@ -33,4 +37,37 @@ test "nothing is found in silence, a steady offset or a tone that's too slow to 
   expect peaks([1.0]) == []
   expect peaks(tones([])) == []
   expect peaks(tones([(each(0.0, 12.0, 45.0), 1.0)])) == []
+}
+
+// The report rounds to 0.01 Hz and 0.1 dB.
+fn check_same_as_plain(sound: [F64]) {
+  var listener = Listener(sound.size)
+  for block in sound.chunks(2000) { listener.hear(block) }
+
+  (found, expected) = (listener.peaks(), plain_spectrum.peaks(sound))
+  expect found.size == expected.size
+  for i, peak in found {
+    expect (peak.hertz - expected[i].hertz).abs() < 1e-8
+    expect (peak.level - expected[i].level).abs() < 1e-8
+  }
+}
+
+type Position = Int where 0 < it < 2_000_000
+type SampleCount = Int where 0 <= it <= 10_000
+
+test "a pluck has the peaks that the plain transform finds" (
+  pegs: List<Position>,
+  position: Position,
+  count: SampleCount,
+) {
+  var line = Line(2_000_000, 484.0, 2.5)
+  for place in pegs {
+    line.clip(Peg { position: place, weight: F64(place % 6) }) catch _ {}
+  }
+
+  check_same_as_plain(plain.sound(line, position, 4.0, count))
+}
+
+test "so does the longest sound that's measured" {
+  check_same_as_plain(plain.sound(Line(2_000_000, 484.0, 2.5), 130_000, 1000.0, 1 << 19))
 }
