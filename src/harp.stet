@@ -52,6 +52,7 @@ pub type Harp {
   cells: List<F64>,
   circle: Circle,
   fade: F64,
+  energy: F64,  // the sum of the squares of all the waves, as the line was let go
   samples_to_rest: Size,
 }
 
@@ -87,12 +88,20 @@ pub fn pluck(line: Line, position: Micrometers, ring: RingSeconds) -> Harp {
 
   circle = Circle(edit cells)
   samples_to_rest = damping.samples_to_fade_by(fade_at_rest)
-  Harp { sections, cells, circle, fade: damping.fade, samples_to_rest }
+  energy = 2.0 * length.powi(3) / (corner * (length - corner))
+  Harp { sections, cells, circle, fade: damping.fade, energy, samples_to_rest }
 }
 
 // The height is the length, so that the waves are of a similar size on any line.
 fn triangle(distance: F64, corner: F64, length: F64) -> F64 {
   length * min(distance / corner, (length - distance) / (length - corner))
+}
+
+// A bound on every sample from this many after the pluck. Nothing adds energy and all of it fades,
+// so no wave can have more than what's left. The factor of ten is a margin for the filters, which
+// start with only roughly the energy of the parts that they cover.
+pub fn Harp.loudest_possible(self, after: Size) -> F64 {
+  10.0 * @energy.sqrt() * @fade.pow(F64(after))
 }
 
 // Fills the buffer with the next part of the sound. That's the sideways pull on the left post,

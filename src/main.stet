@@ -8,6 +8,7 @@ import ./line { GramsPerMeter, Line, Meters, Newtons, Peg, meters, micrometers, 
 import ./recording
 import ./report
 import ./wav
+import ./output
 
 // The upper limit is about all that a WAV file can hold.
 type Seconds = F64 where 0.01 <= it <= 44_000.0, "must be from 0.01 to 44,000"
@@ -78,16 +79,23 @@ fn run(options: Options, out: Path) -> Text {
   total = wav.SampleCount.of(plucks * sample_count) else fail Mistake.too_long
 
   var text = report.prediction(bare)
-  io.save_with(out, add => {
-    add(wav.header(total))
+  output.save(out, put => {
+    header = wav.header(total)
+    var start = header.size
+    put(0, header)
     for_each_pluck(options, bare, (line, newest) => {
-      plucked = harp.pluck(line, position, options.ring)
-      recording.record(plucked, sample_count, add: add)
+      var sound = report.listener(sample_count, options.ring)
+      recording.record(
+        harp.pluck(line, position, options.ring),
+        sample_count,
+        hear: block => if not sound.has_heard_enough() { sound.hear(block) },
+        put: (offset, take bytes) => put(start + offset, bytes),
+      )
+      start += 2 * sample_count
 
       text.add("\n")
       if newest is some(peg) { text.add(report.clipping(peg)) }
       text.add(report.picture(line, position))
-      sound = report.listen(plucked, sample_count, options.ring)
       text.add(report.frequencies(line, sound, options.top))
     })
   })

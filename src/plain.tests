@@ -1,4 +1,4 @@
-// The plain simulation, for the tests to compare with.
+// The plain simulation and recording, for the tests to compare with.
 import ./damping { Damping, RingSeconds }
 import ./line { Line, Micrometers }
 import ./stretch { Stretch, Waves }
@@ -66,4 +66,18 @@ fn Junction.scatter(edit self, arriving: Waves) -> Waves {
     @mobility * (arriving.rightward + arriving.leftward) + 2.0 * (1.0 - @mobility) * @own_wave
   @own_wave = (velocity - @own_wave) * @fade + hush - hush
   Waves { rightward: velocity - arriving.leftward, leftward: velocity - arriving.rightward }
+}
+
+// Scales a whole sound by its loudest sample, fades out its end and encodes it.
+pub fn recording(samples: [F64]) -> List<u8> {
+  gain = 0.89 / (samples.map(sample => sample.abs()).max() else panic("there's a sample"))
+  var bytes = List<u8>()
+  for i, sample in samples {
+    remaining = samples.size - 1 - i
+    scaled = if remaining < 240 { sample * gain * (F64(remaining) / 240.0) } else { sample * gain }
+    level = (32_767.0 * scaled).round_half_even().to_int(-32_767, 32_767) else panic("too loud")
+    bytes.put_le16(u16.wrap(level))
+  }
+
+  bytes
 }

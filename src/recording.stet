@@ -2,8 +2,8 @@
 import ./harp { Harp }
 import ./wav
 
-// A block is about 87 seconds, or 32 MB, so most recordings are a single one.
-const usual_block_size = 1 << 22
+// A block is small enough to stay in the processor's cache.
+const usual_block_size = 1 << 15
 
 // The loudest sample is 1 dB under full scale.
 const peak_level = 0.89
@@ -11,50 +11,72 @@ const peak_level = 0.89
 // A sound that's cut off while it still rings would click, so its last 5 ms are faded out.
 const fade_out_samples = 240
 
-// Passes the first `sample_count` samples to `add`, as the data of a WAV file.
+// Passes the first `sample_count` samples of a fresh pluck to `put` as the data of a WAV file, in
+// pieces that each have an offset in bytes. A piece may be put again, and then the later one
+// counts. `hear` gets each block once and unscaled, until the sound is too faint for the file to
+// hold.
+//
+// Pegs can focus the waves long after the pluck, so the right gain isn't known until the end. But
+// the loudest sample usually comes early. So each block is scaled by the loudest one so far, and
+// only the blocks before the loudest of all have to be played twice.
 pub fn record<E>(
-  take harp: Harp,
+  plucked: Harp,
   sample_count: Size,
   block_size: Size = usual_block_size,
-  add: fn([u8]) fails E,
+  hear: fn([F64]) fails E,
+  put: fn(Size, take List<u8>) fails E,
 ) {
   require block_size > 0
 
-  var block = List.filled(min(block_size, sample_count), 0.0)
-  harp.play(edit block)
-
-  // Pegs can focus the waves long after the pluck, so the later blocks have to be rehearsed.
-  gain = peak_level / max(loudest(block), rehearse(harp, sample_count - block.size))
+  var harp = copy plucked, buffer = List.filled(min(block_size, sample_count), 0.0)
+  var peak = 0.0, peak_start = 0
   for start in 0..sample_count by block_size {
-    if start > 0 {
-      block.truncate(min(block_size, sample_count - start))
-      harp.play(edit block)
+    edit block = buffer.first_items(sample_count - start)
+    if plucked.loudest_possible(after: start) < peak * wav.silent_level {
+      put(2 * start, List.filled(2 * block.size, 0))
+      continue
     }
 
-    for i, edit sample in block {
-      remaining = sample_count - 1 - (start + i)
-      sample *= gain
-      if remaining < fade_out_samples { sample *= F64(remaining) / F64(fade_out_samples) }
-    }
+    harp.play(edit block)
+    hear(block)
+    block_peak = loudest(block)
+    if block_peak > peak { (peak, peak_start) = (block_peak, start) }
+    put(2 * start, encode(edit block, peak, sample_count - start))
+  }
 
-    add(wav.encode(block))
+  harp = plucked
+  for start in 0..peak_start by block_size {
+    harp.play(edit buffer)
+    put(2 * start, encode(edit buffer, peak, sample_count - start))
   }
 }
 
-// Returns the size of the loudest sample to come, without keeping the sound.
-fn rehearse(take harp: Harp, sample_count: Size) -> F64 {
-  var buffer = [0.0; 1024], peak = 0.0
-  for start in 0..sample_count by buffer.size {
-    edit samples = buffer[..min(buffer.size, sample_count - start)]
-    harp.play(edit samples)
-    peak = max(peak, loudest(samples))
+// Scales a block that starts this many samples before the end of the recording.
+fn encode(edit block: [F64], peak: F64, samples_to_end: Size) -> List<u8> {
+  gain = peak_level / peak
+  if samples_to_end - block.size >= fade_out_samples { return wav.encode(block, gain) }
+
+  for edit sample in block { sample *= gain }
+  for i in max(samples_to_end - fade_out_samples, 0)..block.size {
+    block[i] *= F64(samples_to_end - 1 - i) / F64(fade_out_samples)
   }
 
-  peak
+  wav.encode(block)
 }
 
-fn loudest(samples: [F64]) -> F64 {
+simd fn loudest(samples: [F64]) -> F64 {
+  var peaks = [0.0; 32], at: Size = 0
+  while at + peaks.size <= samples.size {
+    for k in 0..peaks.size {
+      size = samples[at + k].abs()
+      peaks[k] = if size > peaks[k] { size } else { peaks[k] }
+    }
+
+    at += peaks.size
+  }
+
   var peak = 0.0
-  for sample in samples { peak = max(peak, sample.abs()) }
+  for size in peaks { peak = max(peak, size) }
+  for sample in samples[at..] { peak = max(peak, sample.abs()) }
   peak
 }

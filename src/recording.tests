@@ -1,11 +1,30 @@
 import ./harp { pluck }
 import ./line { Line, Peg }
+import ./plain
 
 const block_size = 100
 
-fn recorded(harp: Harp, sample_count: Size) -> List<Int> {
+fn bytes_of(harp: Harp, sample_count: Size, size_of_blocks: Size) -> List<u8> {
   var bytes = List<u8>()
-  record(harp, sample_count, block_size, piece => bytes.extend(piece))
+  record(
+    harp,
+    sample_count,
+    size_of_blocks,
+    _ => {},
+    (offset, piece) => {
+      if offset == bytes.size {
+        bytes.extend(piece)
+      } else {
+        bytes[offset..offset + piece.size].copy_from(piece)
+      }
+    },
+  )
+
+  bytes
+}
+
+fn recorded(harp: Harp, sample_count: Size) -> List<Int> {
+  bytes = bytes_of(harp, sample_count, block_size)
   expect bytes.size == 2 * sample_count
   List.filled_by(sample_count, i => Int(i16.wrap(bytes.load_le16(2 * i))))
 }
@@ -45,8 +64,32 @@ test "a recording that's cut short fades to silence" {
 test "the size of the blocks makes no difference" {
   harp = pluck(Line(2_000_000, 484.0, 2.5), 1_900_000, 4.0)
   count = each(99, 100, 101, 3000)
-  var whole = List<u8>(), pieces = List<u8>()
-  record(harp, count, add: piece => whole.extend(piece))
-  record(harp, count, block_size, piece => pieces.extend(piece))
-  expect pieces == whole
+  expect bytes_of(harp, count, block_size) == bytes_of(harp, count, usual_block_size)
+}
+
+// This is five ring times, so it goes on well past where the recording stops simulating.
+fn check_same_as_plain(line: Line, position: Int) {
+  expect bytes_of(pluck(line, position, 0.1), 24_000, block_size)
+    == plain.recording(plain.sound(line, position, 0.1, 24_000))
+}
+
+test "every byte is the plain recording's" (pegs: List<Peg>, position: Position) {
+  var line = Line(2_000_000, 484.0, 2.5)
+  for peg in pegs.first_items(4) {
+    line.clip(Peg { ..peg, position: peg.position % 2_000_000 }) catch _ {}
+  }
+
+  check_same_as_plain(line, position)
+}
+
+test "that holds on the shortest and longest lines, and for a pluck beside a post" {
+  length = each(44_000, 220_000_000)
+  check_same_as_plain(Line(length, 484.0, 2.5), each(1, length / 2, length - 1))
+}
+
+test "a sound that's loudest long after the pluck is scaled alike from its start" {
+  line = Line(20_000_000, 484.0, 2.5)
+  sound = plain.sound(line, 19_000_000, 1000.0, 3000)
+  expect sound.find_max_by(sample => sample.abs()) is some(at) and at > 20 * block_size
+  expect bytes_of(pluck(line, 19_000_000, 1000.0), 3000, block_size) == plain.recording(sound)
 }

@@ -1,9 +1,8 @@
 // Listens to a pluck, and describes the line and its strongest frequencies.
 import unicode
 import ./damping { RingSeconds }
-import ./harp { Harp }
 import ./line { Line, Micrometers, Peg, meters, sample_rate }
-import ./spectrum { Peak, faintest_level }
+import ./spectrum { Listener, Peak, faintest_level }
 
 // With fewer periods than this, neighboring harmonics blur into peaks that aren't really there.
 const fewest_periods = 8.0
@@ -11,13 +10,11 @@ const fewest_periods = 8.0
 // About 11 seconds, which is enough for the lowest line.
 const longest_listen = 1 << 19
 
-// Returns the start of the sound, up to where it has fallen by 30 dB. Any more would mostly measure
-// which overtones last longest.
-pub fn listen(take harp: Harp, sample_count: Size, ring: RingSeconds) -> List<F64> {
+// Listens to the start of the sound, up to where it has fallen by 30 dB. Any more would mostly
+// measure which overtones last longest.
+pub fn listener(sample_count: Size, ring: RingSeconds) -> Listener {
   half_ring = (ring * F64(sample_rate) / 2.0).ceil().to_int() else panic("RingSeconds is in range")
-  var sound = List.filled(min(min(sample_count, half_ring), longest_listen), 0.0)
-  harp.play(edit sound)
-  sound
+  Listener(min(min(sample_count, half_ring), longest_listen))
 }
 
 pub fn prediction(line: Line) -> Text {
@@ -37,7 +34,7 @@ const picture_width = 60
 
 fn column(line: Line, position: Micrometers) -> Int { position * picture_width / line.length }
 
-pub fn frequencies(line: Line, sound: [F64], count: Int) -> Text {
+pub fn frequencies(line: Line, sound: Listener, count: Int) -> Text {
   seconds_needed = fewest_periods / line.bare_pitch()
   if F64(sound.size) / F64(sample_rate) < seconds_needed {
     seconds = (100.0 * seconds_needed).ceil() / 100.0
@@ -46,7 +43,7 @@ pub fn frequencies(line: Line, sound: [F64], count: Int) -> Text {
   }
 
   floor = spectrum.lowest_measurable(sound.size).to_fixed(2)
-  peaks = spectrum.peaks(sound)
+  peaks = sound.peaks()
   lowest = peaks.first() else return "No frequency above {floor} Hz stands out.\n"
 
   var rows: List<List<Text>> = [["Hz", "x bare", "note", "dB"]]

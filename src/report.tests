@@ -1,4 +1,14 @@
-import ./harp { pluck }
+import ./harp { Harp, pluck }
+
+fn listen(take harp: Harp, sample_count: Size, ring: RingSeconds) -> Listener {
+  var heard = listener(sample_count, ring), block = [0.0; 4096]
+  while not heard.has_heard_enough() {
+    harp.play(edit block)
+    heard.hear(block)
+  }
+
+  heard
+}
 
 test "notes are named" {
   expect note_name(440.0) == "A4"
@@ -28,7 +38,7 @@ test "the shortest sound that's measured gives the pitch within a cent, and only
 ) {
   line = Line(length, 484.0, 2.5)
   ring = 2.0 * fewest_periods / line.bare_pitch()
-  peaks = spectrum.peaks(listen(pluck(line, length * at / 100, ring), 1 << 30, ring))
+  peaks = listen(pluck(line, length * at / 100, ring), 1 << 30, ring).peaks()
   expect (1200.0 * (peaks[0].hertz / line.bare_pitch()).log2()).abs() < 1.0
   for i, peak in peaks {
     harmonic = peak.hertz / line.bare_pitch()
@@ -51,6 +61,6 @@ test "a sound that's too short gets advice that works, in place of a table" {
 }
 
 test "silence has no table" {
-  expect frequencies(Line(2_000_000, 484.0, 2.5), List.filled(4800, 0.0), 8)
+  expect frequencies(Line(2_000_000, 484.0, 2.5), Listener.of(List.filled(4800, 0.0)), 8)
     == "No frequency above 50.00 Hz stands out.\n"
 }

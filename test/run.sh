@@ -27,5 +27,9 @@ test "$(wc -c < harp.wav)" -eq $((44 + 4 * 96000))
 
 expect_exit 1 "$PROGRAM" -o missing/a.wav
 
+expect_exit 0 "$PROGRAM" -o /dev/null
+expect_text out 'The lowest frequency'
+expect_exit 1 "$PROGRAM" -o /dev/zero
+
 expect_exit 0 "$PROGRAM" --help
 expect_text out usage
