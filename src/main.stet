@@ -3,12 +3,11 @@ import cli
 import io
 import system
 import ./damping { RingSeconds }
-import ./harp
 import ./line { GramsPerMeter, Line, Meters, Newtons, Peg, meters, micrometers, sample_rate }
-import ./recording
 import ./report
+import ./session { Session }
 import ./wav
-import ./output
+import ./worker { Settings }
 
 // The upper limit is about all that a WAV file can hold.
 type Seconds = F64 where 0.01 <= it <= 44_000.0, "must be from 0.01 to 44,000"
@@ -52,55 +51,19 @@ Mistake is Shown {
   }
 }
 
-// Visits the line as it is for each pluck, with the peg that was just clipped on if they're being
-// added one by one.
-fn for_each_pluck<E>(options: Options, take line: Line, visit: fn(Line, Peg?) fails E) {
-  if options.one_by_one { visit(line, none) }
-  for peg in options.pegs {
-    line.clip(peg)
-    if options.one_by_one { visit(line, peg) }
-  }
-
-  if not options.one_by_one { visit(line, none) }
-}
-
 // Saves the sound, and returns the report.
 fn run(options: Options, out: Path) -> Text {
   bare = Line(micrometers(options.length), options.tension, options.density)
   position = if options.pluck is some(distance) { micrometers(distance) } else { bare.length / 10 }
   if not (0 < position < bare.length) { fail Mistake.pluck_off_the_line(bare.length) }
 
-  // This also tries every peg, so that a bad one is refused before any sound is made.
-  var plucks = 0
-  for_each_pluck(options, bare, (_, _) => plucks += 1)
-
+  plan = Session(bare, options.pegs, options.one_by_one)
   seconds = options.seconds else options.ring
   sample_count = (seconds * F64(sample_rate)).round().to_int() else panic("Seconds is in range")
-  total = wav.SampleCount.of(plucks * sample_count) else fail Mistake.too_long
+  if plan.pluck_count() * sample_count > wav.max_samples { fail Mistake.too_long }
 
-  var text = report.prediction(bare)
-  output.save(out, put => {
-    header = wav.header(total)
-    var start = header.size
-    put(0, header)
-    for_each_pluck(options, bare, (line, newest) => {
-      var sound = report.listener(sample_count, options.ring)
-      recording.record(
-        harp.pluck(line, position, options.ring),
-        sample_count,
-        hear: block => if not sound.has_heard_enough() { sound.hear(block) },
-        put: (offset, take bytes) => put(start + offset, bytes),
-      )
-      start += 2 * sample_count
-
-      text.add("\n")
-      if newest is some(peg) { text.add(report.clipping(peg)) }
-      text.add(report.picture(line, position))
-      text.add(report.frequencies(line, sound, options.top))
-    })
-  })
-
-  text
+  settings = Settings { position, ring: options.ring, sample_count, top: options.top }
+  report.prediction(bare) + worker.play_all(plan, settings, out)
 }
 
 fn main() -> u8 {

@@ -79,6 +79,10 @@ test "whatever fails, the file is the old one or the new one" with scenarios {
   with_tool(() => check_all_or_nothing("0.5 -s 0.1"))
 }
 
+test "that holds when several plucks are made at once" with scenarios {
+  with_tool(() => check_all_or_nothing("--one-by-one 0.5 1.2 -s 0.01"))
+}
+
 // A central peg as heavy as the line lowers the note to 0.5477 of its pitch, where x tan x = 1, and
 // leaves the even harmonics alone.
 test "it reports the strongest frequencies" with scenarios {

@@ -7,8 +7,10 @@ pub const max_samples = ((1 << 32) - 1 - 36) / 2
 
 pub type SampleCount = Int where 0 <= it <= max_samples
 
+pub const header_size = 44
+
 pub fn header(sample_count: SampleCount) -> List<u8> {
-  claim result.size == 44
+  claim result.size == header_size
 
   var bytes = List<u8>()
   bytes.extend("RIFF")

@@ -1,4 +1,3 @@
-#!/usr/bin/env python3
 # Listens to the files that the built program saves, with a reader and a pitch meter of its own, and
 # times it at full size.
 import array

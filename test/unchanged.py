@@ -1,4 +1,3 @@
-#!/usr/bin/env python3
 # Checks that the built program still saves and prints just what it did before it was tuned. Each
 # digest was taken from that program, and covers the report and every byte of the sound.
 import hashlib
@@ -28,7 +27,9 @@ CASES = [
 ]
 
 for expected, arguments in CASES:
-    report = subprocess.check_output([os.environ["PROGRAM"], *arguments.split()])
-    with open("harp.wav", "rb") as file:
-        digest = hashlib.sha256(report + file.read()).hexdigest()
-    assert digest.startswith(expected), f"harp {arguments} has changed"
+    for cores in ["1", "4"]:
+        command = [os.environ["PROGRAM"], *arguments.split()]
+        report = subprocess.check_output(command, env={**os.environ, "STET_CORES": cores})
+        with open("harp.wav", "rb") as file:
+            digest = hashlib.sha256(report + file.read()).hexdigest()
+        assert digest.startswith(expected), f"harp {arguments} has changed, with {cores} cores"
