@@ -42,6 +42,10 @@ pub type Signal {
   teeth: Size,      // a power of four
   layers: Size,     // how many samples are folded onto each value
   rows: List<Row>,  // those that are folded together are next to each other
+
+  // These are kept from one transform to the next.
+  values: List<Complex>,
+  turns: List<(F64, F64)>,  // the cosines and sines of the first quarter of a turn in `teeth` steps
 }
 
 // Returns `sample_count` samples of silence.
@@ -51,7 +55,17 @@ pub fn Signal.new(sample_count: Size, size: Size) -> Signal {
   var teeth: Size = smallest_size
   while teeth < most_teeth and 256 * teeth <= size { teeth *= 4 }
   layers = sample_count.ceil_div(teeth)
-  Signal { size, teeth, layers, rows: List.filled(layers * teeth / row_size, zeros) }
+  Signal {
+    size,
+    teeth,
+    layers,
+    rows: List.filled(layers * teeth / row_size, zeros),
+    values: List.filled(teeth, Complex {}),
+    turns: List.filled_by(teeth / 4, i => {
+      angle = -tau * F64(i) / F64(teeth)
+      (angle.cos(), angle.sin())
+    }),
+  }
 }
 
 // Sets the samples from `start` on, which is a multiple of the row's size.
@@ -65,26 +79,17 @@ pub data Bin { cycles: Size, below: F64, power: F64, above: F64 }
 
 // Visits each bin from zero to half the sample rate that has at least `share` of the greatest power
 // so far, in no useful order. Returns the greatest power of all.
-pub fn Signal.for_each_strong_bin(self, share: F64, visit: fn(Bin)) -> F64 {
+pub fn Signal.for_each_strong_bin(edit self, share: F64, visit: fn(Bin)) -> F64 {
   spacing = @size / @teeth
-  turns = List.filled_by(@teeth / 4, i => {
-    angle = -tau * F64(i) / F64(@teeth)
-    (angle.cos(), angle.sin())
-  })
 
   // The outer two lanes are only there as neighbors. The spectrum of a real signal is symmetrical,
   // so the upper half of each comb stands for the lower half of one that's left out.
-  var values = List.filled(@teeth, Complex {}), greatest = 0.0
+  var greatest = 0.0
   for first_comb in -1..spacing / 2 by row_size - 2 {
-    fold(@rows, List.filled_by(@layers, i => @phases(first_comb, i * @teeth)), edit values)
-    var quarter = @teeth / 4
-    while quarter > 0 {
-      split(edit values, quarter, @phases(first_comb, quarter), turns)
-      quarter /= 4
-    }
+    @transform(first_comb)
 
     var at: Size = 0
-    while find_strong(values, at, share * greatest) is some((found, powers)) {
+    while find_strong(@values, at, share * greatest) is some((found, powers)) {
       at = found + 1
       tooth = reverse_digits(found, @teeth)
       for lane in 1..min(row_size - 1, spacing / 2 - first_comb + 1) {
@@ -104,6 +109,36 @@ pub fn Signal.for_each_strong_bin(self, share: F64, visit: fn(Bin)) -> F64 {
   }
 
   greatest
+}
+
+// Leaves the teeth of eight combs in `values`, in the order of their reversed digits.
+fn Signal.transform(edit self, first_comb: Int) {
+  fold(@rows, List.filled_by(@layers, i => @phases(first_comb, i * @teeth)), edit @values)
+
+  depth = u64(@teeth).trailing_zeros() / 2
+  phases = List.filled_by(depth, i => @phases(first_comb, @teeth >> (2 * (i + 1))))
+  split_fully(edit @values, 0, phases, @turns)
+}
+
+// This many values fit in the processor's nearest cache.
+const cached_values = 256
+
+// Splits a block that starts at `start` all the way down to single teeth. `phases` has an item for
+// each step down. A large block's quarters are finished in turn, so that each stays in the cache.
+fn split_fully(edit block: [Complex], start: Size, phases: [Complex], turns: [(F64, F64)]) {
+  if block.size <= cached_values {
+    for i, phase in phases {
+      split(edit block, start, block.size >> (2 * (i + 1)), phase, turns)
+    }
+
+    return
+  }
+
+  quarter = block.size / 4
+  split(edit block, start, quarter, phases[0], turns)
+  for i in 0..4 {
+    split_fully(edit block.chunk(i, quarter), start + i * quarter, phases[1..], turns)
+  }
 }
 
 // How far each of eight bins, from `first_bin` up, turns in this many samples.
@@ -132,10 +167,16 @@ simd fn fold(rows: [Row], phases: [Complex], edit values: [Complex]) {
 }
 
 // Splits each block of four quarters into four blocks, which each serve every fourth of its teeth.
-simd fn split(edit values: [Complex], quarter: Size, phases: Complex, turns: [(F64, F64)]) {
-  block_count = values.size / (4 * quarter)
-  for number in 0..block_count {
-    (cos, sin) = turns[quarter * reverse_digits(number, block_count)]
+simd fn split(
+  edit values: [Complex],
+  start: Size,
+  quarter: Size,
+  phases: Complex,
+  turns: [(F64, F64)],
+) {
+  (blocks_before, all_blocks) = (start / (4 * quarter), turns.size / quarter)
+  for number in 0..values.size / (4 * quarter) {
+    (cos, sin) = turns[quarter * reverse_digits(blocks_before + number, all_blocks)]
     once = phases.times(Complex { real: row_of(_ => cos), imaginary: row_of(_ => sin) })
     twice = once.times(once)
     thrice = twice.times(once)

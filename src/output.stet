@@ -8,7 +8,7 @@ pub type Message = piece(offset: Size, bytes: List<u8>) | finished
 pub locked port Pieces = Queue<Message> { handle }
 
 // This is enough for the workers to carry on during a sync.
-const most_queued_pieces = 64
+const most_queued_pieces = 128
 
 // Syncing this often keeps the disk busy while the workers are, and leaves little for the end.
 const sync_bytes = 2 << 20

@@ -3,7 +3,7 @@ import ./harp { Harp }
 import ./wav
 
 // A block is small enough to stay in the processor's cache.
-const usual_block_size = 1 << 15
+const usual_block_size = 1 << 14
 
 // The loudest sample is 1 dB under full scale.
 const peak_level = 0.89

@@ -34,7 +34,7 @@ const picture_width = 60
 
 fn column(line: Line, position: Micrometers) -> Int { position * picture_width / line.length }
 
-pub fn frequencies(line: Line, sound: Listener, count: Int) -> Text {
+pub fn frequencies(line: Line, edit sound: Listener, count: Int) -> Text {
   seconds_needed = fewest_periods / line.bare_pitch()
   if F64(sound.size) / F64(sample_rate) < seconds_needed {
     seconds = (100.0 * seconds_needed).ceil() / 100.0

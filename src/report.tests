@@ -10,6 +10,10 @@ fn listen(take harp: Harp, sample_count: Size, ring: RingSeconds) -> Listener {
   heard
 }
 
+fn table_for(line: Line, take sound: Listener, count: Int) -> Text {
+  frequencies(line, edit sound, count)
+}
+
 test "notes are named" {
   expect note_name(440.0) == "A4"
   expect note_name(261.63) == "C4"
@@ -38,7 +42,8 @@ test "the shortest sound that's measured gives the pitch within a cent, and only
 ) {
   line = Line(length, 484.0, 2.5)
   ring = 2.0 * fewest_periods / line.bare_pitch()
-  peaks = listen(pluck(line, length * at / 100, ring), 1 << 30, ring).peaks()
+  var sound = listen(pluck(line, length * at / 100, ring), 1 << 30, ring)
+  peaks = sound.peaks()
   expect (1200.0 * (peaks[0].hertz / line.bare_pitch()).log2()).abs() < 1.0
   for i, peak in peaks {
     harmonic = peak.hertz / line.bare_pitch()
@@ -54,13 +59,13 @@ test "the shortest sound that's measured gives the pitch within a cent, and only
 test "a sound that's too short gets advice that works, in place of a table" {
   line = Line(44_000_000, 484.0, 2.5)
   harp = pluck(line, 4_400_000, 3.2)
-  expect frequencies(line, listen(harp, 76_799, 3.2), 1)
+  expect table_for(line, listen(harp, 76_799, 3.2), 1)
     == "The sound is too short to measure so low a line. That takes at least "
       + "--seconds 1.6 and --ring 3.2.\n"
-  expect frequencies(line, listen(harp, 76_800, 3.2), 1).contains("5.00   1.000  below hearing")
+  expect table_for(line, listen(harp, 76_800, 3.2), 1).contains("5.00   1.000  below hearing")
 }
 
 test "silence has no table" {
-  expect frequencies(Line(2_000_000, 484.0, 2.5), Listener.of(List.filled(4800, 0.0)), 8)
+  expect table_for(Line(2_000_000, 484.0, 2.5), Listener.of(List.filled(4800, 0.0)), 8)
     == "No frequency above 50.00 Hz stands out.\n"
 }

@@ -48,6 +48,9 @@ pub fn Listener.of(sound: [F64]) -> Listener {
   listener
 }
 
+// Gets ready for another sound, in the same memory.
+pub fn Listener.restart(edit self) { @heard = 0 }
+
 pub fn Listener.has_heard_enough(self) -> Bool { @heard == @size }
 
 // The window's angle is worked out afresh for each run of this many samples.
@@ -56,7 +59,7 @@ const run_size = 1024
 // Takes the next block of the sound, and ignores any more than it needs. Only the last block may
 // end partway through a row.
 pub simd fn Listener.hear(edit self, block: [F64]) {
-  require @heard % row_size == 0
+  require @heard % row_size == 0 or @has_heard_enough()
 
   step = tau / F64(@size)
   (turn_cos, turn_sin) = ((step * F64(row_size)).cos(), (step * F64(row_size)).sin())
@@ -91,15 +94,14 @@ inline fn window(cos: F64) -> F64 {
 }
 
 // Returns every peak that stands out, from the lowest frequency to the highest.
-pub fn Listener.peaks(self) -> List<Peak> {
+pub fn Listener.peaks(edit self) -> List<Peak> {
   require @has_heard_enough()
 
   // This rough sieve leaves few bins to take logarithms of.
   var crests = List<Bin>()
+  last_bin = @windowed.size / 2
   loudest = @windowed.for_each_strong_bin(F64(10).pow((faintest_level - 1.0) / 10.0), bin => {
-    if 0 < bin.cycles < @windowed.size / 2 and bin.power >= max(bin.below, bin.above) {
-      crests.push(bin)
-    }
+    if 0 < bin.cycles < last_bin and bin.power >= max(bin.below, bin.above) { crests.push(bin) }
   })
 
   crests.sort_by(bin => bin.cycles)
@@ -120,6 +122,9 @@ pub fn Listener.peaks(self) -> List<Peak> {
   found.map(peak => Peak { ..peak, level: peak.level - top })
 }
 
-pub fn peaks(sound: [F64]) -> List<Peak> { Listener.of(sound).peaks() }
+pub fn peaks(sound: [F64]) -> List<Peak> {
+  var listener = Listener.of(sound)
+  listener.peaks()
+}
 
 fn decibels(power: F64) -> F64 { 10.0 * power.log10() }

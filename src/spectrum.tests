@@ -42,6 +42,8 @@ test "nothing is found in silence, a steady offset or a tone that's too slow to 
 // The report rounds to 0.01 Hz and 0.1 dB.
 fn check_same_as_plain(sound: [F64]) {
   var listener = Listener(sound.size)
+  listener.hear(List.filled(sound.size, 1e9))
+  listener.restart()
   for block in sound.chunks(2000) { listener.hear(block) }
 
   (found, expected) = (listener.peaks(), plain_spectrum.peaks(sound))

@@ -25,7 +25,8 @@ pub fn play_all(take plan: Session, settings: Settings, out: Path) -> Text {
 
       {
         if core == 1 { output.put(0, header) }
-        while Plucks.next() is some(pluck) { play(pluck, settings) }
+        var listener = report.listener(settings.sample_count, settings.ring)
+        while Plucks.next() is some(pluck) { play(pluck, edit listener, settings) }
         output.finish()
       } catch Abandoned {} {}  // The save reports its own failure.
     })
@@ -34,27 +35,23 @@ pub fn play_all(take plan: Session, settings: Settings, out: Path) -> Text {
   }
 }
 
-fn play(pluck: Pluck, settings: Settings) {
+fn play(pluck: Pluck, edit listener: Listener, settings: Settings) {
   start = wav.header_size + 2 * settings.sample_count * pluck.number
-  var listening: Listener? = report.listener(settings.sample_count, settings.ring)
+  listener.restart()
   recording.record(
     harp.pluck(pluck.line, settings.position, settings.ring),
     settings.sample_count,
-    hear: block => if edit listening is some(listener) {
-      listener.hear(block)
-      if listener.has_heard_enough() {
-        Plucks.finish(pluck.number, describe(pluck, listener, settings))
-        listening = none
-      }
-    },
+    hear: block => listener.hear(block),
     put: (offset, take bytes) => output.put(start + offset, bytes),
   )
+
+  Plucks.finish(pluck.number, describe(pluck, edit listener, settings))
 }
 
-fn describe(pluck: Pluck, sound: Listener, settings: Settings) -> Text {
+fn describe(pluck: Pluck, edit sound: Listener, settings: Settings) -> Text {
   var text = "\n"
   if pluck.newest is some(peg) { text.add(report.clipping(peg)) }
   text.add(report.picture(pluck.line, settings.position))
-  text.add(report.frequencies(pluck.line, sound, settings.top))
+  text.add(report.frequencies(pluck.line, edit sound, settings.top))
   text
 }
