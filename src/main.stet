@@ -1,5 +1,6 @@
 // harp [OPTIONS] [PEG...]
 import cli
+import cores
 import io
 import system
 import ./damping { RingSeconds }
@@ -57,7 +58,7 @@ fn run(options: Options, out: Path) -> Text {
   position = if options.pluck is some(distance) { micrometers(distance) } else { bare.length / 10 }
   if not (0 < position < bare.length) { fail Mistake.pluck_off_the_line(bare.length) }
 
-  plan = Session(bare, options.pegs, options.one_by_one)
+  plan = Session(bare, options.pegs, options.one_by_one, min(cores.count(), cores.most_threads))
   seconds = options.seconds else options.ring
   sample_count = (seconds * F64(sample_rate)).round().to_int() else panic("Seconds is in range")
   if plan.pluck_count() * sample_count > wav.max_samples { fail Mistake.too_long }

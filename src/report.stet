@@ -1,6 +1,7 @@
 // Listens to a pluck, and describes the line and its strongest frequencies.
 import unicode
 import ./damping { RingSeconds }
+import ./harp { Harp }
 import ./line { Line, Micrometers, Peg, meters, sample_rate }
 import ./spectrum { Listener, Peak, faintest_level }
 
@@ -15,6 +16,14 @@ const longest_listen = 1 << 19
 pub fn listener(sample_count: Size, ring: RingSeconds) -> Listener {
   half_ring = (ring * F64(sample_rate) / 2.0).ceil().to_int() else panic("RingSeconds is in range")
   Listener(min(min(sample_count, half_ring), longest_listen))
+}
+
+pub fn listen(edit sound: Listener, take harp: Harp) {
+  var block = [0.0; 1024]
+  while not sound.has_heard_enough() {
+    harp.play(edit block)
+    sound.hear(block)
+  }
 }
 
 pub fn prediction(line: Line) -> Text {

@@ -1,12 +1,8 @@
-import ./harp { Harp, pluck }
+import ./harp { pluck }
 
-fn listen(take harp: Harp, sample_count: Size, ring: RingSeconds) -> Listener {
-  var heard = listener(sample_count, ring), block = [0.0; 4096]
-  while not heard.has_heard_enough() {
-    harp.play(edit block)
-    heard.hear(block)
-  }
-
+fn start_of(take harp: Harp, sample_count: Size, ring: RingSeconds) -> Listener {
+  var heard = listener(sample_count, ring)
+  listen(edit heard, harp)
   heard
 }
 
@@ -42,7 +38,7 @@ test "the shortest sound that's measured gives the pitch within a cent, and only
 ) {
   line = Line(length, 484.0, 2.5)
   ring = 2.0 * fewest_periods / line.bare_pitch()
-  var sound = listen(pluck(line, length * at / 100, ring), 1 << 30, ring)
+  var sound = start_of(pluck(line, length * at / 100, ring), 1 << 30, ring)
   peaks = sound.peaks()
   expect (1200.0 * (peaks[0].hertz / line.bare_pitch()).log2()).abs() < 1.0
   for i, peak in peaks {
@@ -59,10 +55,10 @@ test "the shortest sound that's measured gives the pitch within a cent, and only
 test "a sound that's too short gets advice that works, in place of a table" {
   line = Line(44_000_000, 484.0, 2.5)
   harp = pluck(line, 4_400_000, 3.2)
-  expect table_for(line, listen(harp, 76_799, 3.2), 1)
+  expect table_for(line, start_of(harp, 76_799, 3.2), 1)
     == "The sound is too short to measure so low a line. That takes at least "
       + "--seconds 1.6 and --ring 3.2.\n"
-  expect table_for(line, listen(harp, 76_800, 3.2), 1).contains("5.00   1.000  below hearing")
+  expect table_for(line, start_of(harp, 76_800, 3.2), 1).contains("5.00   1.000  below hearing")
 }
 
 test "silence has no table" {

@@ -4,26 +4,52 @@ import ./line { Line, Peg }
 // `newest` is the peg that was just clipped on, if they're being added one by one.
 pub data Pluck { number: Size, line: Line, newest: Peg? }
 
+// What a worker is to make of a pluck.
+pub table Duty | saves: Bool | reports: Bool {
+  sound        | true        | false
+  report       | false       | true
+  both         | true        | true
+}
+
 pub type Session {
   line: Line,
   pegs_to_add: List<Peg>,  // one for each pluck after the first
-  texts: List<Text> = [],  // one for each pluck that has been dealt
+  core_count: Size,
+  texts: List<Text> = [],     // one for each pluck that has been dealt
+  unreported: Pluck? = none,  // one whose sound alone has been dealt
 }
 
 // This tries every peg, so that a bad one is refused before any sound is made.
-pub fn Session.new(bare: Line, pegs: [Peg], one_by_one: Bool) -> Session {
+pub fn Session.new(bare: Line, pegs: [Peg], one_by_one: Bool, core_count: Size) -> Session {
   var pegged = copy bare
   for peg in pegs { pegged.clip(peg) }
   if one_by_one {
-    Session { line: bare, pegs_to_add: pegs }
+    Session { line: bare, pegs_to_add: pegs, core_count }
   } else {
-    Session { line: pegged, pegs_to_add: [] }
+    Session { line: pegged, pegs_to_add: [], core_count }
   }
 }
 
 pub fn Session.pluck_count(self) -> Size { @pegs_to_add.size + 1 }
 
-pub fn Session.next(edit self) -> Pluck? {
+// A core that would be idle can play a pluck's start again for the report, so that the sound
+// needn't wait for that.
+fn Session.has_spare_cores(self) -> Bool { 2 * @pluck_count() <= @core_count }
+
+pub fn Session.worker_count(self) -> Size {
+  if @has_spare_cores() { 2 * @pluck_count() } else { min(@pluck_count(), @core_count) }
+}
+
+pub fn Session.next(edit self) -> (Pluck, Duty)? {
+  if @unreported.take() is some(pluck) { return (pluck, :report) }
+
+  pluck = try @next_pluck()
+  if not @has_spare_cores() { return (pluck, :both) }
+  @unreported = pluck
+  (pluck, :sound)
+}
+
+fn Session.next_pluck(edit self) -> Pluck? {
   number = @texts.size
   if number == @pluck_count() { return none }
 

@@ -61,6 +61,8 @@ const run_size = 1024
 pub simd fn Listener.hear(edit self, block: [F64]) {
   require @heard % row_size == 0 or @has_heard_enough()
 
+  if @has_heard_enough() { return }
+
   step = tau / F64(@size)
   (turn_cos, turn_sin) = ((step * F64(row_size)).cos(), (step * F64(row_size)).sin())
   for run in block.first_items(@size - @heard).chunks(run_size) {
