@@ -65,7 +65,7 @@ pub fn pluck(line: Line, position: Micrometers, ring: RingSeconds) -> Harp {
   require 0 < position < line.length
 
   // There's a junction for the left post and for every peg, and no section to spare.
-  tested claim result.sections.size == line.pegs.size / row_size + 1
+  claim result.sections.size == line.pegs.size / row_size + 1
 
   damping = Damping(ring, line.bare_pitch())
   corner = line.samples_along(position)
