@@ -10,8 +10,9 @@ pub locked port Pieces = Queue<Message> { handle }
 // This is enough for the workers to carry on during a sync.
 const most_queued_pieces = 128
 
-// Syncing this often keeps the disk busy while the workers are, and leaves little for the end.
-const sync_bytes = 2 << 20
+// Syncing now and then keeps the disk busy while the workers are, and leaves little for the end.
+// The gaps grow with the file, so that even the largest takes only about a hundred syncs.
+fn bytes_between_syncs(file_size: Size) -> Size { max(2 << 20, file_size / 16) }
 
 pub fn new_queue() -> Queue<Message> { Queue<Message>.new(most_queued_pieces) }
 
@@ -44,7 +45,7 @@ pub fn save(path: Path, worker_count: Size) {
     for_each_piece(path, worker_count, (offset, bytes) => {
       write_at(edit writer, offset, bytes)
       unsynced += bytes.size
-      if unsynced >= sync_bytes {
+      if unsynced >= bytes_between_syncs(writer.position()) {
         writer.sync()
         unsynced = 0
       }
