@@ -12,6 +12,7 @@
 5. The frequencies that I'm told about are really in the sound.
 6. A longer or slacker line costs no more work per sample, and a minute with a dozen pegs takes a second or two at most.
 7. I get a whole sound file that isn't clipped, or else my old file is left alone.
+8. The same command gives the same sound and the same report on any number of cores.
 
 ## Other rules
 - Distances are rounded to the micrometer, and the smallest gap is rounded up to a whole millimeter.
