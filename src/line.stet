@@ -73,6 +73,11 @@ pub type Line {
   pub readonly pegs: List<Peg>,  // from left to right
 }
   claim 0 < @smallest_gap <= @length
+
+  // The gap is two samples' travel, rounded up by less than a millimeter. The rest is for rounding.
+  claim samples_at(wave_speed(@tension, @density), @smallest_gap) >= 2.0 - 1e-12
+  claim samples_at(wave_speed(@tension, @density), @smallest_gap - 1000) < 2.0 + 1e-12
+
   claim every peg in @pegs { @smallest_gap <= peg.position <= @length - @smallest_gap }
   claim every i in 0..@pegs.size {
     every j in i + 1..@pegs.size { @pegs[j].position - @pegs[i].position >= @smallest_gap }
@@ -81,6 +86,8 @@ pub type Line {
 // Returns a bare line.
 pub fn Line.new(length: Micrometers, tension: Newtons, density: GramsPerMeter) -> Line
     fails Refusal {
+  claim never panics
+
   speed = wave_speed(tension, density)
   pitch = speed / (2.0 * meters(length))
   if not (lowest_pitch <= pitch <= highest_pitch) { fail :pitch_out_of_range(pitch) }
@@ -94,15 +101,21 @@ pub fn Line.new(length: Micrometers, tension: Newtons, density: GramsPerMeter) -
 
 // In meters per second.
 fn wave_speed(tension: Newtons, density: GramsPerMeter) -> F64 {
+  claim 0.03 <= result <= 320_000.0
+
   (1000.0 * tension / density).sqrt()
 }
+
+fn samples_at(speed: F64, distance: Int) -> F64 { meters(distance) * F64(sample_rate) / speed }
 
 // The pitch in hertz that the line should have with no pegs on it.
 pub fn Line.bare_pitch(self) -> F64 { wave_speed(@tension, @density) / (2.0 * meters(@length)) }
 
 // How many samples a wave takes to travel this far.
 pub fn Line.samples_along(self, distance: Int) -> F64 {
-  meters(distance) * F64(sample_rate) / wave_speed(@tension, @density)
+  claim if @smallest_gap <= distance <= @length { result >= 2.0 - 1e-9 }
+
+  samples_at(wave_speed(@tension, @density), distance)
 }
 
 // The weight of the piece of line that a wave crosses in one sample.

@@ -29,6 +29,12 @@ pub data Stretch {
 // Returns a stretch at rest that takes `delay` samples to cross. The filters' delay varies a little
 // with frequency, so it's made exact at `pitch`.
 pub fn Stretch.new(delay: F64, pitch: F64, damping: Damping) -> Stretch {
+  // The tap takes half a sample or more, and the lowpass filter under a quarter of the delay. That
+  // leaves a whole cell. The lowpass filter's share is only tested.
+  proved require delay >= 2.0 - 1e-9
+
+  claim result.cells.size >= 1
+
   angle = radians_per_sample(pitch)
 
   // At a low frequency w, a pole p loses p / (1 - p)^2 * w^2 / 2. This solves that for p.

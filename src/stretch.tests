@@ -1,4 +1,5 @@
 import ./bank { Bank, Circle }
+import ./damping { RingSeconds }
 import ./line { sample_rate }
 
 // Sets the stretch moving, sends it `first` and then nothing, and returns what arrives.
@@ -68,6 +69,25 @@ test "the loss depends on the length, and not on where the tap falls" {
 test "the shortest stretch has a cell, even with the heaviest damping" {
   pitch = each(1.0, 375.0, 5000.0)
   expect Stretch(2.0 - 1e-9, pitch, Damping(0.1, pitch)).cells.size == 1
+}
+
+type Share = F64 where 0.0 <= it <= 1.0
+
+test "every stretch of every line has a cell, and filters that are stable" (
+  pitch: Pitch,
+  ring: RingSeconds,
+  share: Share,
+) {
+  whole_line = F64(sample_rate) / (2.0 * pitch)
+  for delay in [2.0 - 1e-9, 2.0 * (whole_line / 2.0).pow(share), whole_line] {
+    stretch = Stretch(delay, pitch, Damping(ring, pitch))
+    expect stretch.cells.size >= 1
+    expect stretch.tap.abs() < 0.35
+    expect 0.0 < stretch.lowpass < 0.39
+
+    // This is the filter's delay at zero hertz, where it's longest.
+    expect stretch.lowpass / (1.0 - stretch.lowpass) < delay / 4.0
+  }
 }
 
 test "a straight slope is two steady waves, which only fade" (delay: Delay) {
