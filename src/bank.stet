@@ -3,16 +3,28 @@
 //
 // The sound is kept the same to the last bit, so don't regroup this arithmetic or use `mul_add`.
 import ./row { Row, row_of, row_size, zeros }
-import ./stretch { Stretch }
+import ./stretch { Stretch, Waves }
 
 // All of a harp's delay lines chase each other around one circle of cells, each at a fixed offset
 // from a single head. The head wraps freely, since the circle's size is a power of two.
-pub data Circle { head: u32, last_cell: u32 }
+pub type Circle { head: u32, pub readonly last_cell: u32 }
+  claim @last_cell >= row_size - 1 and @last_cell & (@last_cell +% 1) == 0
+  claim @head % row_size == 0
 
 // Pads the cells to a power of two, once every bank has added its own.
 pub fn Circle.new(edit cells: List<F64>) -> Circle {
+  // The circle has room for all the cells, and each starts at its own index from the head.
+  claim result.fits(cells) and old cells.size <= result.last_cell + 1
+  claim every offset in 0..old cells.size {
+    identical(result.wave_at(cells, offset), (old cells)[offset])
+  }
+
   var size: Size = row_size
-  while size < cells.size { size *= 2 }
+  while size < cells.size {
+    invariant size >= row_size and size & (size - 1) == 0
+
+    size *= 2
+  }
 
   // The extra row is never used, but lets the compiler see that no index can be out of range.
   cells.grow_to(size + row_size, 0.0)
@@ -21,7 +33,43 @@ pub fn Circle.new(edit cells: List<F64>) -> Circle {
 
 inline fn Circle.cell_at(self, offset: u32) -> Size { (@head +% offset) & @last_cell }
 
-pub inline fn Circle.advance(edit self) { @head +%= row_size }
+pub spec fn Circle.fits(self, cells: [F64]) -> Bool { cells.size > @last_cell + row_size }
+
+spec fn Circle.index_of(self, offset: Int) -> Int {
+  opaque
+
+  claim 0 <= result <= @last_cell
+
+  (@head +% u32.wrap(offset)) & @last_cell
+}
+
+// The wave that's this far ahead of the head.
+pub spec fn Circle.wave_at(self, cells: [F64], offset: Int) -> F64 {
+  cells.get(@index_of(offset)) else 0.0
+}
+
+pub inline fn Circle.advance(edit self) {
+  // Every wave comes a row nearer.
+  claim @last_cell == old @last_cell
+  claim every offset in 0..=@last_cell {
+    @index_of(offset) == (old self).index_of(offset + row_size)
+  }
+
+  @head +%= row_size
+}
+
+// No two offsets share a cell, and a row is never split where the circle wraps.
+proof fn row_is_whole(circle: Circle, row: Int, offset: Int) {
+  about circle.index_of(row), circle.index_of(offset)
+
+  require 0 <= row <= circle.last_cell, row % row_size == 0, 0 <= offset <= circle.last_cell
+
+  claim if row <= offset < row + row_size {
+    circle.index_of(offset) == circle.index_of(row) + (offset - row)
+  } else {
+    not (circle.index_of(row) <= circle.index_of(offset) < circle.index_of(row) + row_size)
+  }
+}
 
 pub type Bank {
   tap: Row = zeros,
@@ -37,9 +85,80 @@ pub type Bank {
   padding: [u32; 11] = [0; 11],  // keeps the next bank's rows from straddling cache lines
 }
 
+// The offset of a wave in a lane's delay line, which will leave it after this many more samples.
+pub spec fn Bank.offset_of(self, lane: Int, wait: Int) -> Int {
+  require 0 <= lane < row_size
+
+  @read_offsets[lane / 2] + lane % 2 + row_size * wait
+}
+
+// Where the row that the bank writes starts, and where the bank's cells end.
+pub spec fn Bank.newest_row(self) -> Int { @write_offset }
+pub spec fn Bank.end(self) -> Int { @write_offset + row_size }
+
+// The bank writes whole rows, and reads nothing that's before `start` or past its end.
+pub spec fn Bank.is_beyond(self, start: Int) -> Bool {
+  @write_offset % row_size == 0 and every k in 0..4 {
+    start <= @read_offsets[k] <= @write_offset and @read_offsets[k] % 2 == 0
+  }
+}
+
+pub spec fn Bank.lies_in(self, circle: Circle) -> Bool {
+  @is_beyond(0) and @end() <= circle.last_cell + 1
+}
+
+// Lanes 2k and 2k + 1 have this stretch's filters, and delay lines that are as long as its own.
+pub spec fn Bank.has_stretch(self, k: Int, stretch: Stretch) -> Bool {
+  0 <= k < 4
+    and @offset_of(2 * k, stretch.cells.size) == @write_offset + 2 * k
+    and every lane in 2 * k..2 * k + 2 {
+      identical(@tap[lane], stretch.tap)
+        and identical(@lowpass_gain[lane], 1.0 - stretch.lowpass)
+        and identical(@lowpass_feedback[lane], stretch.lowpass * stretch.fade)
+        and identical(@cells_fade[lane], stretch.cells_fade)
+    }
+}
+
+// Those lanes have this stretch's waves, as they are before the circle has turned.
+pub spec fn Bank.has_waves(self, k: Int, stretch: Stretch, cells: [F64]) -> Bool {
+  0 <= k < 4
+    and identical(
+      Waves { leftward: @tap_state[2 * k], rightward: @tap_state[2 * k + 1] },
+      stretch.tap_state,
+    )
+    and identical(
+      Waves { leftward: @lowpass_state[2 * k], rightward: @lowpass_state[2 * k + 1] },
+      stretch.lowpass_state,
+    )
+    and every wait, waves in stretch.cells {
+      at = @offset_of(2 * k, wait)
+      at + 1 < cells.size
+        and identical(cells[at], waves.leftward)
+        and identical(cells[at + 1], waves.rightward)
+    }
+}
+
+// Lanes 2k and 2k + 1 let nothing in or out.
+pub spec fn Bank.is_spare(self, k: Int) -> Bool {
+  0 <= k < 4 and every lane in 2 * k..2 * k + 2 {
+    @cells_fade[lane] == 0.0 and @lowpass_gain[lane] == 0.0 and @lowpass_feedback[lane] == 0.0
+  }
+}
+
 // Adds the delay lines of up to four stretches to the end of `cells`. Any spare lanes stay silent.
 pub fn Bank.new(stretches: [Stretch], edit cells: List<F64>) -> Bank {
   require stretches.size <= 4
+  proved require cells.size % row_size == 0, every stretch in stretches { stretch.cells.size >= 1 }
+
+  claim every k in 0..4 {
+    if k < stretches.size { result.has_stretch(k, stretches[k]) } else { result.is_spare(k) }
+  }
+
+  claim every k, stretch in stretches { result.has_waves(k, stretch, cells) }
+
+  // The bank has the new cells to itself, and leaves the earlier ones alone.
+  claim result.is_beyond(old cells.size) and result.end() == cells.size
+  claim every i in 0..old cells.size { identical(cells[i], (old cells)[i]) }
 
   start = cells.size
   end = start + row_size * (stretches.map(stretch => stretch.cells.size).max() else 0)
@@ -69,6 +188,12 @@ pub fn Bank.new(stretches: [Stretch], edit cells: List<F64>) -> Bank {
 
 // Returns the waves that leave the delay lines in this sample.
 pub inline fn Bank.oldest(self, cells: [F64], circle: Circle) -> Row {
+  claim if circle.fits(cells) and @lies_in(circle) {
+    every lane in 0..row_size {
+      identical(result[lane], circle.wave_at(cells, @offset_of(lane, 0)))
+    }
+  }
+
   row_of(k => cells[circle.cell_at(@read_offsets[k / 2]) + k % 2])
 }
 
@@ -83,7 +208,22 @@ pub inline fn Bank.arrivals(edit self, oldest: Row, fade: F64) -> Row {
 
 // Starts a wave from each end of each stretch. It changes lanes, as it'll arrive at the other end.
 pub inline fn Bank.send(self, edit cells: [F64], circle: Circle, from_end: fn(Int) -> F64) {
+  // It fills its own newest row, and writes nothing else.
+  claim if circle.fits(cells) and @lies_in(circle) {
+    every lane in 0..row_size {
+      identical(circle.wave_at(cells, @newest_row() + lane), from_end(lane ^ 1) * @cells_fade[lane])
+    }
+  }
+
+  claim if circle.fits(cells) and @lies_in(circle) {
+    every offset in 0..=circle.last_cell {
+      @newest_row() <= offset < @end()
+        or identical(circle.wave_at(cells, offset), circle.wave_at(old cells, offset))
+    }
+  }
+
   waves = row_of(k => from_end(k ^ 1))
   newest = circle.cell_at(@write_offset)
+  prove newest == circle.index_of(@write_offset)
   for k in 0..row_size { cells[newest + k] = waves[k] * @cells_fade[k] }
 }
