@@ -15,9 +15,8 @@ pub type Circle { head: u32, pub readonly last_cell: u32 }
 pub fn Circle.new(edit cells: List<F64>) -> Circle {
   // The circle has room for all the cells, and each starts at its own index from the head.
   claim result.fits(cells) and old cells.size <= result.last_cell + 1
-  claim every offset in 0..old cells.size {
-    identical(result.wave_at(cells, offset), (old cells)[offset])
-  }
+  claim result.is_at_start()
+    and every i in 0..old cells.size { identical(cells[i], (old cells)[i]) }
 
   var size: Size = row_size
   while size < cells.size {
@@ -34,6 +33,10 @@ pub fn Circle.new(edit cells: List<F64>) -> Circle {
 inline fn Circle.cell_at(self, offset: u32) -> Size { (@head +% offset) & @last_cell }
 
 pub spec fn Circle.fits(self, cells: [F64]) -> Bool { cells.size > @last_cell + row_size }
+
+pub spec fn Circle.is_at_start(self) -> Bool {
+  every offset in 0..=@last_cell { @index_of(offset) == offset }
+}
 
 spec fn Circle.index_of(self, offset: Int) -> Int {
   opaque

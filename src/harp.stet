@@ -15,6 +15,64 @@ import ./stretch { Stretch }
 //     odd               0 ----- 1       2 ----- 3       4 ----- 5       6 ----- 7
 type Section { even: Bank, odd: Bank, junctions: Junctions }
 
+spec fn Section.lies_in(self, circle: Circle) -> Bool {
+  @even.lies_in(circle) and @odd.lies_in(circle)
+}
+
+// As the section with this number, it has a peg of the right weight wherever the line has one.
+spec fn Section.has_pegs(self, line: Line, number: Int) -> Bool {
+  every lane in 0..row_size {
+    if line.pegs.get(number * row_size + lane - 1) is some(peg) {
+      @junctions.is_peg(lane, peg.weight / line.grams_per_sample())
+    } else {
+      @junctions.is_post(lane)
+    }
+  }
+}
+
+// As the section with this number, it has its eight of the stretches, or as many as are left.
+spec fn Section.has_stretches(self, stretches: [Stretch], number: Int, cells: [F64]) -> Bool {
+  has_every_other(@even, stretches, number * row_size, cells)
+    and has_every_other(@odd, stretches, number * row_size + 1, cells)
+}
+
+spec fn has_every_other(bank: Bank, stretches: [Stretch], first: Int, cells: [F64]) -> Bool {
+  every k in 0..4 {
+    if stretches.get(first + 2 * k) is some(stretch) {
+      bank.has_stretch(k, stretch) and bank.has_waves(k, stretch, cells)
+    } else {
+      bank.is_spare(k)
+    }
+  }
+}
+
+// Adds the section's delay lines to the end of `cells`. It's given all of the line's stretches.
+fn Section.new(line: Line, stretches: [Stretch], number: Size, edit cells: List<F64>) -> Section {
+  proved require cells.size % row_size == 0, every stretch in stretches { stretch.cells.size >= 1 }
+
+  claim result.has_pegs(line, number) and result.has_stretches(stretches, number, cells)
+  claim result.even.is_beyond(old cells.size) and result.odd.is_beyond(result.even.end())
+  claim result.odd.end() == cells.size
+  claim every i in 0..old cells.size { identical(cells[i], (old cells)[i]) }
+
+  first = number * row_size
+  var junctions = Junctions()
+  for lane in 0..row_size {
+    if line.pegs.get(first + lane - 1) is some(peg) {
+      junctions.make_peg(lane, peg.weight / line.grams_per_sample())
+    }
+  }
+
+  even = Bank(every_other(stretches, first), edit cells)
+  odd = Bank(every_other(stretches, first + 1), edit cells)
+  Section { even, odd, junctions }
+}
+
+// Returns up to four stretches.
+fn every_other(stretches: [Stretch], first: Size) -> List<Stretch> {
+  List.filled_by(((stretches.size - first + 1) / 2).clamp(0, 4), k => stretches[first + 2 * k])
+}
+
 type SectionWaves { even: Row = zeros, odd: Row = zeros }
 
 inline fn Section.oldest(self, cells: [F64], circle: Circle) -> SectionWaves {
@@ -55,6 +113,16 @@ pub type Harp {
   energy: F64,  // the sum of the squares of all the waves, as the line was let go
   samples_to_rest: Size,
 }
+  claim @circle.fits(@cells) and every section in @sections { section.lies_in(@circle) }
+  claim are_apart(@sections)
+
+// Each bank's cells come after those of all the banks before it.
+spec fn are_apart(sections: [Section]) -> Bool {
+  every j, later in sections {
+    later.odd.is_beyond(later.even.end())
+      and every i in 0..j { later.even.is_beyond(sections[i].odd.end()) }
+  }
+}
 
 // A line that has faded by this much is at rest. Otherwise it would decay into subnormal floats,
 // which many processors handle far more slowly.
@@ -67,29 +135,57 @@ pub fn pluck(line: Line, position: Micrometers, ring: RingSeconds) -> Harp {
   // There's a junction for the left post and for every peg, and no section to spare.
   claim result.sections.size == line.pegs.size / row_size + 1
 
+  // Every peg and every stretch is in its own lane, in order, and the other lanes do nothing.
+  claim result.circle.is_at_start()
+  claim every number, section in result.sections { section.has_pegs(line, number) }
+  claim every number, section in result.sections {
+    section.has_stretches(
+      pulled_aside(line, position, Damping(ring, line.bare_pitch())),
+      number,
+      result.cells,
+    )
+  }
+
   damping = Damping(ring, line.bare_pitch())
-  corner = line.samples_along(position)
-  length = line.samples_along(line.length)
-  ends = line.stretch_ends()
-  var cells = List<F64>()
-  sections = List.filled_by(ends.size.ceil_div(row_size), number => {
-    var even = List<Stretch>(), odd = List<Stretch>(), junctions = Junctions()
-    for lane, (start, end) in ends.chunk_up_to(number, row_size) {
-      var stretch = Stretch(line.samples_along(end - start), line.bare_pitch(), damping)
-      stretch.hold(distance => triangle(line.samples_along(start) + distance, corner, length))
-      if lane % 2 == 0 { even.push(stretch) } else { odd.push(stretch) }
-      if line.pegs.get(number * row_size + lane - 1) is some(peg) {
-        junctions.make_peg(lane, peg.weight / line.grams_per_sample())
-      }
+  stretches = pulled_aside(line, position, damping)
+  var sections = List<Section>(), cells = List<F64>()
+  for number in 0..stretches.size.ceil_div(row_size) {
+    invariant sections.size == number and cells.size % row_size == 0 and are_apart(sections)
+    invariant every section in sections {
+      section.even.is_beyond(0) and section.odd.end() <= cells.size
     }
 
-    Section { even: Bank(even, edit cells), odd: Bank(odd, edit cells), junctions }
-  })
+    invariant every i, section in sections { section.has_pegs(line, i) }
+    invariant every i, section in sections { section.has_stretches(stretches, i, cells) }
+
+    sections.push(Section(line, stretches, number, edit cells))
+  }
 
   circle = Circle(edit cells)
   samples_to_rest = damping.samples_to_fade_by(fade_at_rest)
+  corner = line.samples_along(position)
+  length = line.samples_along(line.length)
   energy = 2.0 * length.powi(3) / (corner * (length - corner))
   Harp { sections, cells, circle, fade: damping.fade, energy, samples_to_rest }
+}
+
+// Returns the line's stretches from left to right, held in the shape of the pluck.
+fn pulled_aside(line: Line, position: Micrometers, damping: Damping) -> List<Stretch> {
+  // There's one more stretch than pegs, and each is as long as the line between its two ends.
+  claim result.size == line.pegs.size + 1
+  claim every i, (start, end) in line.stretch_ends() {
+    identical(result[i].delay, line.samples_along(end - start))
+  }
+
+  claim every stretch in result { stretch.cells.size >= 1 }
+
+  corner = line.samples_along(position)
+  length = line.samples_along(line.length)
+  line.stretch_ends().map(((start, end)) => {
+    var stretch = Stretch(line.samples_along(end - start), line.bare_pitch(), damping)
+    stretch.hold(distance => triangle(line.samples_along(start) + distance, corner, length))
+    stretch
+  })
 }
 
 // The height is the length, so that the waves are of a similar size on any line.

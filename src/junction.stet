@@ -4,13 +4,25 @@
 // Stepping that law by the trapezoidal rule makes the peg a third port, which hands its own wave
 // back one sample later (a wave digital filter). Like a real mass, it only stores energy for a
 // while, so it's stable at any weight.
-import ./row { Row, row_of, zeros }
+import ./row { Row, row_of, row_size, zeros }
 
 // Eight junctions side by side. Each is a post, which can't move, until it's made a peg.
 pub type Junctions {
   mobility: Row = zeros,  // from 1 for a weightless peg, down to 0 for a post
   own_share: Row = zeros,
   own_wave: Row = zeros,
+}
+
+pub spec fn Junctions.is_post(self, lane: Int) -> Bool {
+  0 <= lane < row_size and @mobility[lane] == 0.0 and @own_share[lane] == 0.0
+}
+
+// `weight` is as for `make_peg`.
+pub spec fn Junctions.is_peg(self, lane: Int, weight: F64) -> Bool {
+  mobility = 1.0 / (1.0 + weight)
+  0 <= lane < row_size
+    and identical(@mobility[lane], mobility)
+    and identical(@own_share[lane], 2.0 * (1.0 - mobility))
 }
 
 pub fn Junctions.new() -> Junctions { Junctions {} }
