@@ -110,6 +110,20 @@ pub spec fn Bank.lies_in(self, circle: Circle) -> Bool {
   @is_beyond(0) and @end() <= circle.last_cell + 1
 }
 
+pub spec fn Bank.writes_between(self, low: Int, high: Int) -> Bool {
+  low < @end() and @newest_row() <= high
+}
+
+// One of its delay lines has a wave at `far`, which is still in that line when it gets to `near`.
+pub spec fn Bank.delays(self, near: Int, far: Int) -> Bool {
+  far < @newest_row() and any k in 0..4 { @read_offsets[k] <= near }
+}
+
+// Only the waves in the filters differ.
+pub spec fn Bank.has_parts_of(self, other: Bank) -> Bool {
+  identical(self, Bank { ..other, tap_state: @tap_state, lowpass_state: @lowpass_state })
+}
+
 // Lanes 2k and 2k + 1 have this stretch's filters, and delay lines that are as long as its own.
 pub spec fn Bank.has_stretch(self, k: Int, stretch: Stretch) -> Bool {
   0 <= k < 4

@@ -206,6 +206,21 @@ pub fn Harp.loudest_possible(self, after: Size) -> F64 {
 pub fn Harp.play(edit self, edit samples: [F64]) {
   claim never allocates
 
+  // A wave in a delay line moves on by one place in each sample, and nothing overwrites it.
+  claim if samples.size <= old @samples_to_rest {
+    every section in old @sections {
+      every offset in 0..=@circle.last_cell {
+        earlier = offset + row_size * samples.size
+        if section.even.delays(offset, earlier) or section.odd.delays(offset, earlier) {
+          identical(@circle.wave_at(@cells, offset), (old @circle).wave_at(old @cells, earlier))
+        }
+      }
+    }
+  }
+
+  // The stretches and the pegs stay as they were set up.
+  claim have_same_parts(@sections, old @sections)
+
   count = min(samples.size, @samples_to_rest)
   @samples_to_rest -= count
   samples[count..].fill(0.0)
@@ -219,6 +234,39 @@ pub fn Harp.play(edit self, edit samples: [F64]) {
   }
 }
 
+spec fn have_same_parts(now: [Section], before: [Section]) -> Bool {
+  now.size == before.size and every i in 0..now.size {
+    now[i].even.has_parts_of(before[i].even)
+      and now[i].odd.has_parts_of(before[i].odd)
+      and now[i].junctions.has_parts_of(before[i].junctions)
+  }
+}
+
+// No bank writes at any offset from `low` to `high`.
+spec fn is_unwritten(sections: [Section], low: Int, high: Int) -> Bool {
+  every section in sections {
+    not section.even.writes_between(low, high) and not section.odd.writes_between(low, high)
+  }
+}
+
+// The circle and its cells at some moment.
+spec data Snapshot { circle: Circle, cells: [F64] }
+
+// Every wave has come this many rows nearer the head, unless it has passed where a bank writes.
+spec fn has_turned(sections: [Section], before: Snapshot, now: Snapshot, rows: Int) -> Bool {
+  now.circle.last_cell == before.circle.last_cell
+    and now.cells.size == before.cells.size
+    and every offset in 0..=now.circle.last_cell {
+      earlier = offset + row_size * rows
+      if earlier <= now.circle.last_cell and is_unwritten(sections, offset, earlier) {
+        identical(
+          now.circle.wave_at(now.cells, offset),
+          before.circle.wave_at(before.cells, earlier),
+        )
+      }
+    }
+}
+
 // Plays a line that's short enough to be kept in registers, and returns where the circle stopped.
 // It's treated as a loop, in which the left post is also the junction after the last stretch.
 simd fn play_few<n>(
@@ -229,23 +277,38 @@ simd fn play_few<n>(
   edit samples: [F64],
 ) -> Circle {
   require stored.size == n, cells.size > Int(start.last_cell) + row_size
+  proved require every section in stored { section.lies_in(start) }
+
+  spec at_first = Snapshot { circle: start, cells: old cells }
+  claim have_same_parts(stored, old stored)
+  claim has_turned(old stored, at_first, Snapshot { circle: result, cells }, samples.size)
 
   var circle = start, sections = [stored[0]; n]
   for i in 0..n { sections[i] = stored[i] }
 
-  for edit sample in samples {
+  for done, edit sample in samples {
+    invariant have_same_parts(sections, stored)
+    invariant has_turned(stored, at_first, Snapshot { circle, cells }, done)
+
     var even = [zeros; n], odd = [zeros; n], leaving = [zeros; n]
     for i in 0..n {
+      invariant have_same_parts(sections, stored)
+
       arriving = sections[i].arrivals(sections[i].oldest(cells, circle), fade)
       (even[i], odd[i]) = (arriving.even, arriving.odd)
     }
 
     for i in 0..n {
+      invariant have_same_parts(sections, stored)
+      invariant has_turned(stored, at_first, Snapshot { circle, cells }, done)
+
       arriving = SectionWaves { even: even[i], odd: odd[i] }
       leaving[i] = sections[i].scatter(odd[(i + n - 1) % n], arriving, fade, edit cells, circle)
     }
 
     for i in 0..n {
+      invariant has_turned(stored, at_first, Snapshot { circle, cells }, done)
+
       sections[i].send_odd(leaving[i], leaving[(i + 1) % n], edit cells, circle)
     }
 
@@ -267,10 +330,18 @@ simd fn play_many(
   edit samples: [F64],
 ) -> Circle {
   require sections.size >= 3, cells.size > Int(start.last_cell) + row_size
+  proved require every section in sections { section.lies_in(start) }
+
+  spec at_first = Snapshot { circle: start, cells: old cells }
+  claim have_same_parts(sections, old sections)
+  claim has_turned(old sections, at_first, Snapshot { circle: result, cells }, samples.size)
 
   var circle = start
   last = sections.size - 1
-  for edit sample in samples {
+  for done, edit sample in samples {
+    invariant have_same_parts(sections, old sections)
+    invariant has_turned(old sections, at_first, Snapshot { circle, cells }, done)
+
     first = sections[0].arrivals(sections[0].oldest(cells, circle), fade)
     var arriving = sections[1].arrivals(sections[1].oldest(cells, circle), fade)
     var oldest = sections[2].oldest(cells, circle)
@@ -281,6 +352,9 @@ simd fn play_many(
 
     sample = first.even[0]
     for i in 1..last - 1 {
+      invariant have_same_parts(sections, old sections)
+      invariant has_turned(old sections, at_first, Snapshot { circle, cells }, done)
+
       next_oldest = sections[i + 2].oldest(cells, circle)
       next_arriving = sections[i + 1].arrivals(oldest, fade)
       seam.cross(edit sections, i, arriving, fade, edit cells, circle)

@@ -25,6 +25,10 @@ pub spec fn Junctions.is_peg(self, lane: Int, weight: F64) -> Bool {
     and identical(@own_share[lane], 2.0 * (1.0 - mobility))
 }
 
+pub spec fn Junctions.has_parts_of(self, other: Junctions) -> Bool {
+  identical(self, Junctions { ..other, own_wave: @own_wave })
+}
+
 pub fn Junctions.new() -> Junctions { Junctions {} }
 
 // `weight` is a multiple of the weight of one sample's length of line.
