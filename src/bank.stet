@@ -2,8 +2,9 @@
 // leftward and rightward ones, which arrive at its left end and its right.
 //
 // The sound is kept the same to the last bit, so don't regroup this arithmetic or use `mul_add`.
+import ./damping { balances, is_fade, is_in_scale, squared }
 import ./row { Row, row_of, row_size, zeros }
-import ./stretch { Stretch, Waves }
+import ./stretch { Share, Stretch, Waves }
 
 // All of a harp's delay lines chase each other around one circle of cells, each at a fixed offset
 // from a single head. The head wraps freely, since the circle's size is a power of two.
@@ -216,8 +217,49 @@ pub inline fn Bank.oldest(self, cells: [F64], circle: Circle) -> Row {
 
 // Passes those waves through the filters, and returns what reaches the ends of the stretches.
 pub inline fn Bank.arrivals(edit self, oldest: Row, fade: F64) -> Row {
+  tapped = @pass_taps(oldest, fade)
+  @pass_lowpasses(tapped, fade)
+}
+
+inline fn Bank.pass_taps(edit self, oldest: Row, fade: F64) -> Row {
+  // A tap gives out or keeps just the energy that it had and was given, and what it keeps then
+  // fades. Its state counts for 1 / (1 - tap^2).
+  claim every k in 0..row_size {
+    (weight, state) = (1.0 - squared(@tap[k]), old @tap_state[k])
+    if @tap[k].abs() <= 0.5 and is_fade(fade) and is_in_scale(oldest[k]) and is_in_scale(state) {
+      balances(
+        squared(fade) * weight * squared(result[k]) + squared(@tap_state[k]),
+        squared(fade) * (weight * squared(oldest[k]) + squared(state)),
+      )
+    }
+  }
+
   tapped = row_of(k => oldest[k] * @tap[k] + @tap_state[k])
   @tap_state = row_of(k => (oldest[k] - tapped[k] * @tap[k]) * fade)
+  tapped
+}
+
+inline fn Bank.pass_lowpasses(edit self, tapped: Row, fade: F64) -> Row {
+  // So does a lowpass filter, except that it also loses some, which is never negative. Its state
+  // counts for 1 / (pole (1 - pole)).
+  claim every k in 0..row_size {
+    every pole: Share {
+      (weight, state) = (pole * (1.0 - pole), old @lowpass_state[k])
+      lost = (1.0 - pole) * squared(pole * tapped[k] - state)
+      if identical(@lowpass_gain[k], 1.0 - pole)
+          and identical(@lowpass_feedback[k], pole * fade)
+          and is_fade(fade)
+          and is_in_scale(tapped[k])
+          and is_in_scale(state) {
+        lost >= 0.0
+          and balances(
+            squared(fade) * weight * squared(result[k]) + squared(@lowpass_state[k]),
+            squared(fade) * (weight * squared(tapped[k]) + squared(state) - lost),
+          )
+      }
+    }
+  }
+
   arriving = row_of(k => tapped[k] * @lowpass_gain[k] + @lowpass_state[k])
   @lowpass_state = row_of(k => arriving[k] * @lowpass_feedback[k])
   arriving

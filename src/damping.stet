@@ -6,14 +6,17 @@
 import math { tau }
 import ./line { sample_rate }
 
-// How long the sound takes to fall by 60 dB.
+// How long the motion of the whole line takes to fall by 60 dB, at most.
 pub type RingSeconds = F64 where 0.1 <= it <= 1000.0, "must be from 0.1 to 1,000"
+
+// What's left of a wave after one sample.
+pub type Fade = F64 where 0.99 <= it <= 1.0
 
 // An overtone at this frequency dies up to twice as fast as a bass note.
 const treble_hertz = 1500.0
 
 pub data Damping {
-  fade: F64,
+  fade: Fade,
   treble_loss: F64,  // the further loss in a sample, for each (radian per sample) squared
 }
 
@@ -33,6 +36,14 @@ pub fn Damping.new(ring: RingSeconds, pitch: F64) -> Damping {
 pub fn Damping.samples_to_fade_by(self, share: F64) -> Size {
   (share.ln() / @fade.ln()).ceil().to_int(0, 1 << 56) else panic("the share is between 0 and 1")
 }
+
+// The claims on energy are for waves up to this size, and allow this much for rounding. Each step
+// is linear, so a wave's size is only a choice of unit.
+pub spec fn is_in_scale(wave: F64) -> Bool { wave.abs() <= 1.0 }
+pub spec fn balances(after: F64, before: F64) -> Bool { (after - before).abs() <= 1e-13 }
+
+pub spec fn is_fade(fade: F64) -> Bool { 0.99 <= fade <= 1.0 }
+pub spec fn squared(x: F64) -> F64 { x * x }
 
 pub fn radians_per_sample(hertz: F64) -> F64 { tau * hertz / F64(sample_rate) }
 

@@ -1,6 +1,6 @@
 // The whole line in motion: stretches that are joined by pegs and tied to a post at each end.
 import ./bank { Bank, Circle }
-import ./damping { Damping, RingSeconds }
+import ./damping { Damping, Fade, RingSeconds }
 import ./junction { Junctions }
 import ./line { Line, Micrometers }
 import ./row { Row, row_of, row_size, zeros }
@@ -21,12 +21,14 @@ spec fn Section.lies_in(self, circle: Circle) -> Bool {
 
 // As the section with this number, it has a peg of the right weight wherever the line has one.
 spec fn Section.has_pegs(self, line: Line, number: Int) -> Bool {
-  every lane in 0..row_size {
-    if line.pegs.get(number * row_size + lane - 1) is some(peg) {
-      @junctions.is_peg(lane, peg.weight / line.grams_per_sample())
-    } else {
-      @junctions.is_post(lane)
-    }
+  every lane in 0..row_size { has_junction(@junctions, lane, line, number * row_size) }
+}
+
+spec fn has_junction(junctions: Junctions, lane: Int, line: Line, first: Int) -> Bool {
+  if line.pegs.get(first + lane - 1) is some(peg) {
+    junctions.is_peg(lane, peg.weight / line.grams_per_sample())
+  } else {
+    junctions.is_post(lane)
   }
 }
 
@@ -58,6 +60,9 @@ fn Section.new(line: Line, stretches: [Stretch], number: Size, edit cells: List<
   first = number * row_size
   var junctions = Junctions()
   for lane in 0..row_size {
+    invariant every done in 0..lane { has_junction(junctions, done, line, first) }
+    invariant every later in lane..row_size { junctions.is_post(later) }
+
     if line.pegs.get(first + lane - 1) is some(peg) {
       junctions.make_peg(lane, peg.weight / line.grams_per_sample())
     }
@@ -109,7 +114,7 @@ pub type Harp {
   sections: List<Section>,
   cells: List<F64>,
   circle: Circle,
-  fade: F64,
+  fade: Fade,
   energy: F64,  // the sum of the squares of all the waves, as the line was let go
   samples_to_rest: Size,
 }
@@ -217,6 +222,10 @@ pub fn Harp.play(edit self, edit samples: [F64]) {
       }
     }
   }
+
+  // The line comes to rest after the number of samples that was set as it was plucked.
+  claim @samples_to_rest == max(old @samples_to_rest - samples.size, 0)
+  claim every i in old @samples_to_rest..samples.size { samples[i] == 0.0 }
 
   // The stretches and the pegs stay as they were set up.
   claim have_same_parts(@sections, old @sections)

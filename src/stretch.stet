@@ -5,7 +5,7 @@
 // - The fractional tap, a first-order allpass filter, delays it by a further 0.5 to 1.5 samples.
 //   Linear interpolation would dull the sound by an amount that depended on just where a peg sat.
 // - A one-pole lowpass filter takes off as much treble as that length of line would.
-import ./damping { Damping, radians_per_sample }
+import ./damping { Damping, Fade, radians_per_sample }
 
 // The sideways velocity that each of the two waves gives the line.
 pub data Waves { rightward: F64, leftward: F64 }
@@ -14,15 +14,19 @@ pub Waves is vector
 
 const still = Waves { rightward: 0.0, leftward: 0.0 }
 
+// Outside these ranges, a delay line or a filter could make a wave grow.
+pub type Share = F64 where 0.0 <= it <= 1.0
+pub type Tap = F64 where -0.5 <= it <= 0.5
+
 // A stretch as it is before it moves. A Bank sets it in motion.
 pub data Stretch {
   cells: List<Waves>,  // the two delay lines, starting with the waves that leave them first
   delay: F64,          // in samples, including the filters
-  fade: F64,
-  cells_fade: F64,  // the fade for the whole trip through the cells, applied as a wave enters
-  tap: F64,
+  fade: Fade,
+  cells_fade: Share,  // the fade for the whole trip through the cells, applied as a wave enters
+  tap: Tap,
   tap_state: Waves = still,
-  lowpass: F64,
+  lowpass: Share,
   lowpass_state: Waves = still,
 }
 

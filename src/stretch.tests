@@ -71,8 +71,6 @@ test "the shortest stretch has a cell, even with the heaviest damping" {
   expect Stretch(2.0 - 1e-9, pitch, Damping(0.1, pitch)).cells.size == 1
 }
 
-type Share = F64 where 0.0 <= it <= 1.0
-
 test "every stretch of every line has a cell, and filters that are stable" (
   pitch: Pitch,
   ring: RingSeconds,
