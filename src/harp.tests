@@ -1,4 +1,5 @@
 import math { pi }
+import ./drawn { PegCount }
 import ./line { Peg, sample_rate }
 import ./plain
 import ./spectrum
@@ -44,6 +45,14 @@ test "a bare line sounds its predicted pitch, to a tenth of a cent" (
   }
 
   check_pitch(1000 * length, F64(tension), F64(density), at, ring: 4.0)
+}
+
+test "so does a line of any length, tension and weight, at any ring time" (at: Percent) {
+  set_time_limit(120s)
+
+  line = drawn.bare_line()
+  trace(line)
+  check_pitch(line.length, line.tension, line.density, at, drawn.ring(24.0 / line.bare_pitch()))
 }
 
 test "the highest lines are in tune, with the most and the least damping" {
@@ -93,7 +102,8 @@ fn pegged(pegs: [(Int, F64)]) -> Line {
 
 fn ideal(line: Line) -> IdealString {
   masses = line.pegs.map(peg => (F64(peg.position) / 1e6, peg.weight / 1000.0))
-  IdealString { length: 2.0, tension: 484.0, density: 0.0025, masses }
+  length = F64(line.length) / 1e6
+  IdealString { length, tension: line.tension, density: line.density / 1000.0, masses }
 }
 
 test "one peg lowers the note as theory says" (place: Place, weight: Weight) {
@@ -117,6 +127,32 @@ test "every peak is one of the line's modes" (pegs: List<(Place, Weight)>, at: P
   for peak in spectrum.peaks(sound_of(line, 20_000 * at, 1.0, 0.5)) {
     tolerance = 8.0 + peak.hertz * (peak.hertz / 10_000.0).powi(2)
     expect ideal(line).has_mode_between(peak.hertz - tolerance, peak.hertz + tolerance)
+  }
+}
+
+type Dozen = Int where 0 <= it <= 12
+
+// Half a cent is for the measurement. The simulation's own error grows with the square of the bare
+// pitch, and was at most 23.4 cents in 40,000 lines, on the highest.
+test "pegs on any line lower the note as theory says, and every peak is a mode" (
+  count: Dozen,
+  at: Percent,
+) {
+  set_time_limit(120s)
+
+  bare = drawn.bare_line()
+  heaviest = min(drawn.weight_of(bare), 1e6)
+  line = drawn.with_pegs(bare, count, heaviest / 1000.0, heaviest)
+  theory = ideal(line)
+
+  // That's long enough to tell the note from the next mode.
+  seconds = 8.0 / min(theory.mode(1), theory.mode(2) - theory.mode(1))
+  peaks = spectrum.peaks(sound_of(line, line.length * at / 100, drawn.ring(2.0 * seconds), seconds))
+  expect cents_apart(peaks[0].hertz, theory.mode(1))
+    < 0.5 + 1.2 * (bare.bare_pitch() / 1000.0).powi(2)
+  for peak in peaks {
+    tolerance = 4.0 / seconds + peak.hertz * (peak.hertz / 10_000.0).powi(2)
+    expect theory.has_mode_between(peak.hertz - tolerance, peak.hertz + tolerance)
   }
 }
 
@@ -198,4 +234,12 @@ test "that holds for any number of pegs, with even the shortest stretches" {
       check_same_as_plain(line, 1_700_000, 4.0, 500)
     }
   }
+}
+
+test "and on any line" (count: PegCount) {
+  line = drawn.pegged_line(count)
+
+  // A wave has time to cross the line, so that every peg is heard.
+  crossing = line.samples_along(line.length).to_int() else panic("the pitch is in range")
+  check_same_as_plain(line, drawn.position(line), drawn.ring(), crossing + 500)
 }
