@@ -35,7 +35,12 @@ pub fn weight_of(bare: Line) -> F64 { bare.density * F64(bare.length) / 1e6 }
 pub fn with_pegs(take bare: Line, count: Size, lightest: F64, heaviest: F64) -> Line {
   var pegged = bare, position = 0
   for _ in 0..count {
-    position = if Sim.below(3) == 0 { position + pegged.smallest_gap } else { Sim.below(pegged.length) }
+    position = if Sim.below(3) == 0 {
+      position + pegged.smallest_gap
+    } else {
+      Sim.below(pegged.length)
+    }
+
     if position >= pegged.length { continue }
     pegged.clip(Peg { position, weight: between(lightest, heaviest) }) catch _ {}
   }

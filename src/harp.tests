@@ -1,7 +1,7 @@
 import math { pi }
 import ./drawn { PegCount }
 import ./line { Peg, sample_rate }
-import ./plain
+import ./plain { Simulation }
 import ./spectrum
 import ./theory { IdealString }
 
@@ -185,6 +185,95 @@ type PluckPosition = Int where 0 < it < 2_000_000
 test "every pluck dies away" (pegs: List<(Place, Magnitude)>, position: PluckPosition) {
   line = pegged(pegs.map(((place, magnitude)) => (place, F64(10).powi(magnitude))))
   check_dies_away(line, position, ring: 0.1, seconds: 0.5)
+}
+
+// A wave goes there and back twice, so that every peg has a say.
+fn two_periods_and_more(line: Line) -> Size {
+  4000 + 4 * (line.samples_along(line.length).to_int() else panic("the pitch is in range"))
+}
+
+// The share of a wave's size that's left after falling by 60 dB in each ring time.
+fn share_left(ring: RingSeconds, samples: Size) -> F64 {
+  F64(10).pow(-3.0 * F64(samples) / 48_000.0 / ring)
+}
+
+// This sets the two simulations side by side, since it's the plain one whose energy can be read.
+test "on any line, the energy falls by 60 dB in each ring time, and no sample has more" (
+  count: PegCount,
+) {
+  set_time_limit(120s)
+
+  line = drawn.pegged_line(count)
+  (position, ring) = (drawn.position(line), drawn.ring())
+  var harp = pluck(line, position, ring), simulation = Simulation(line, position, ring)
+  var block = List.filled(two_periods_and_more(line) / 20, 0.0)
+
+  // The first few samples are taken singly, where a gain has no loss to hide behind.
+  for size in List.filled(5, 1) + List.filled(20, block.size) {
+    before = simulation.energy()
+    harp.play(edit block[..size])
+    for i, sample in block[..size] {
+      expect sample.is_near(simulation.next_sample(), 1e-80)
+      expect sample.abs() <= before.sqrt() * share_left(ring, i) * (1.0 + 1e-9) + 1e-80
+    }
+
+    expect simulation.energy() <= before * share_left(ring, size).powi(2) * (1.0 + 1e-9) + 1e-160
+  }
+}
+
+// With the test above, this is why no sample can be louder than `loudest_possible`.
+test "the loudest possible sample allows for nine times the most that the energy could give" (
+  count: PegCount,
+  after: u32,
+) {
+  line = drawn.pegged_line(count)
+  (position, ring) = (drawn.position(line), drawn.ring())
+  harp = pluck(line, position, ring)
+  expect harp.loudest_possible(after: 0) >= 9.0 * Simulation(line, position, ring).energy().sqrt()
+
+  // It then falls as the energy does. Any slower would only cost time, but faster would lose sound.
+  for samples in [1, 48_000, Int(after)] {
+    share = harp.loudest_possible(after: samples) / harp.loudest_possible(after: 0)
+    expected = share_left(ring, samples)
+    expect (share - expected).abs() <= 1e-6 * expected + 1e-200
+  }
+}
+
+test "on any line, every sample is under a ninth of the loudest possible, and the pluck dies away" (
+  count: PegCount,
+) {
+  set_time_limit(120s)
+
+  line = drawn.pegged_line(count)
+  (position, ring) = (drawn.position(line), drawn.ring())
+  seconds = min(F64(two_periods_and_more(line)) / 48_000.0, 10.0 * ring)
+  check_dies_away(line, position, ring, seconds)
+  var harp = pluck(line, position, ring)
+  for i, sample in harp.sound(seconds) {
+    expect 9.0 * sample.abs() <= harp.loudest_possible(after: i)
+  }
+}
+
+test "on any line, a pluck is at rest once it has faded by 2,000 dB, and no sooner" (
+  count: PegCount,
+) {
+  line = drawn.pegged_line(count)
+  ring = drawn.ring()
+  ring_times = F64(pluck(line, drawn.position(line), ring).samples_to_rest) / 48_000.0 / ring
+  expect (60.0 * ring_times - 2000.0).abs() < 0.02
+}
+
+// Pegs can keep the motion from the left post at first, and let it through later.
+test "what's heard can fall by less than 60 dB in a ring time, though the energy can't" {
+  (pegs, position, ring, fall) = each(
+    ([(1130, 131.0), (280, 418.0), (150, 67.0)], 1_390_000, 0.1, 52.1),
+    ([(190, 41.0), (460, 99.0), (1370, 3.0)], 1_810_000, 4.0, 57.3),
+  )
+  line = pegged(pegs)
+  sizes = sound_of(line, position, ring, 2.0 * ring).map(sample => sample.abs())
+  (peak, later) = (sizes.max() else 0.0, sizes[sizes.size / 2..].max() else 0.0)
+  expect (20.0 * (peak / later).log10() - fall).abs() < 0.2
+  check_dies_away(line, position, ring, 2.0 * ring)
 }
 
 test "a pluck dies away on a line that's packed with pegs" {

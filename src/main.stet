@@ -21,7 +21,7 @@ data Options {
   tension: Newtons = 484.0,      // how hard the line is pulled
   density: GramsPerMeter = 2.5,  // what a meter of the line weighs
   pluck: Meters?,                // where to pluck it, by default a tenth of the way along
-  ring: RingSeconds = 4.0,       // how long a pluck takes to fall by 60 dB
+  ring: RingSeconds = 4.0,       // how long the line's energy takes to fall by 60 dB
   seconds: Seconds?,             // how long to record a pluck, by default as long as it rings
   one_by_one: Bool,              // pluck the bare line, and again as each peg is clipped on
   top: Count = 8,                // how many frequencies to list

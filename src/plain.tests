@@ -7,11 +7,13 @@ import ./stretch { Stretch, Waves }
 const hush = 1e-100
 
 // Simulates a pluck, one stretch and one peg at a time.
-pub fn sound(line: Line, position: Micrometers, ring: RingSeconds, count: Size) -> List<F64> {
+pub type Simulation { stretches: List<Stretch>, pegs: List<Junction>, time: Size = 0 }
+
+pub fn Simulation.new(line: Line, position: Micrometers, ring: RingSeconds) -> Simulation {
   damping = Damping(ring, line.bare_pitch())
   corner = line.samples_along(position)
   length = line.samples_along(line.length)
-  var stretches = line.stretch_ends().map(((start, end)) => {
+  stretches = line.stretch_ends().map(((start, end)) => {
     var stretch = Stretch(line.samples_along(end - start), line.bare_pitch(), damping)
     stretch.hold(distance => {
       along = line.samples_along(start) + distance
@@ -21,28 +23,61 @@ pub fn sound(line: Line, position: Micrometers, ring: RingSeconds, count: Size) 
     stretch
   })
 
-  var pegs = line.pegs.map(peg => {
+  pegs = line.pegs.map(peg => {
     Junction { mobility: 1.0 / (1.0 + peg.weight / line.grams_per_sample()), fade: damping.fade }
   })
 
-  List.filled_by(count, time => {
-    // Each of these belongs to the stretch on the left of the current peg. A post can't move, so it
-    // sends a wave back upside down.
-    var arriving = arrivals(edit stretches[0], time)
-    var rightward = -arriving.leftward
-    pull = arriving.leftward
+  Simulation { stretches, pegs }
+}
 
-    for i in 0..pegs.size {
-      beyond = arrivals(edit stretches[i + 1], time)
-      leaving = pegs[i].scatter(Waves { rightward: arriving.rightward, leftward: beyond.leftward })
-      send(edit stretches[i], time, Waves { rightward, leftward: leaving.leftward })
-      arriving = beyond
-      rightward = leaving.rightward
+pub fn Simulation.next_sample(edit self) -> F64 {
+  // Each of these belongs to the stretch on the left of the current peg. A post can't move, so it
+  // sends a wave back upside down.
+  var arriving = arrivals(edit @stretches[0], @time)
+  var rightward = -arriving.leftward
+  pull = arriving.leftward
+
+  for i in 0..@pegs.size {
+    beyond = arrivals(edit @stretches[i + 1], @time)
+    leaving = @pegs[i].scatter(Waves { rightward: arriving.rightward, leftward: beyond.leftward })
+    send(edit @stretches[i], @time, Waves { rightward, leftward: leaving.leftward })
+    arriving = beyond
+    rightward = leaving.rightward
+  }
+
+  send(edit @stretches[@pegs.size], @time, Waves { rightward, leftward: -arriving.rightward })
+  @time += 1
+  pull
+}
+
+// All the energy in the delay lines, the filters and the pegs. Each counts for as much as it does
+// in the claims on Bank and Junctions.
+pub fn Simulation.energy(self) -> F64 {
+  var total = 0.0
+  for stretch in @stretches {
+    // A wave is given all of its fade as it enters, so this undoes the part that's still to come.
+    var to_come = 1.0
+    for wait in 0..stretch.cells.size {
+      total += power(stretch.cells[(@time + wait) % stretch.cells.size] / to_come)
+      to_come *= stretch.fade
     }
 
-    send(edit stretches[pegs.size], time, Waves { rightward, leftward: -arriving.rightward })
-    pull
-  })
+    total += power(stretch.tap_state) / (1.0 - stretch.tap.powi(2))
+    total += power(stretch.lowpass_state) / (stretch.lowpass * (1.0 - stretch.lowpass))
+  }
+
+  for peg in @pegs {
+    total += 2.0 * (1.0 - peg.mobility) / peg.mobility * peg.own_wave.powi(2)
+  }
+
+  total
+}
+
+fn power(waves: Waves) -> F64 { waves.rightward.powi(2) + waves.leftward.powi(2) }
+
+pub fn sound(line: Line, position: Micrometers, ring: RingSeconds, count: Size) -> List<F64> {
+  var simulation = Simulation(line, position, ring)
+  List.filled_by(count, _ => simulation.next_sample())
 }
 
 fn arrivals(edit stretch: Stretch, time: Size) -> Waves {

@@ -1,3 +1,4 @@
+import ./drawn
 import ./harp { pluck }
 import ./line { Line, Peg }
 import ./plain
@@ -80,6 +81,13 @@ test "every byte is the plain recording's" (pegs: List<Peg>, position: Position)
   }
 
   check_same_as_plain(line, position)
+}
+
+type FewPegs = Int where 0 <= it <= 8
+
+test "and on any line" (count: FewPegs) {
+  line = drawn.pegged_line(count)
+  check_same_as_plain(line, drawn.position(line))
 }
 
 test "that holds on the shortest and longest lines, and for a pluck beside a post" {
