@@ -24,6 +24,13 @@ pub type Abandoned {}
 // Puts bytes in the file, in place of any that were put there before.
 pub fn put(offset: Size, take bytes: List<u8>) { send(:piece(offset, bytes)) }
 
+// Every byte from `start` up to `end` has been in some piece that was put.
+pub spec fn has_put(start: Int, end: Int) -> Bool {
+  every at in start..end {
+    any put(offset, bytes) returned _ { offset <= at < offset + bytes.size }
+  }
+}
+
 // Says that a worker has put all of its pieces.
 pub fn finish() { send(:finished) }
 

@@ -1,25 +1,28 @@
+import queue { Queue, Request, Response }
 import ./drawn
 import ./harp { pluck }
 import ./line { Line, Peg }
+import ./output { Message, Pieces }
 import ./plain
 
 const block_size = 100
 
+fn pieces(take request: Request<Message>) -> Response<Message> { Pieces.handle(request) }
+
+// Nothing saves the pieces meanwhile, so the queue has room for them all.
 fn bytes_of(harp: Harp, sample_count: Size, size_of_blocks: Size) -> List<u8> {
   var bytes = List<u8>()
-  record(
-    harp,
-    sample_count,
-    size_of_blocks,
-    _ => {},
-    (offset, piece) => {
+  with Pieces = Queue<Message>.new(1000) {
+    record(harp, 0, sample_count, size_of_blocks, _ => {})
+    output.finish()
+    while queue.pop(pieces) is :ok(:piece(offset, piece)) {
       if offset == bytes.size {
         bytes.extend(piece)
       } else {
         bytes[offset..offset + piece.size].copy_from(piece)
       }
-    },
-  )
+    }
+  }
 
   bytes
 }

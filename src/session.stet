@@ -18,9 +18,14 @@ pub type Session {
   texts: List<Text> = [],     // one for each pluck that has been dealt
   unreported: Pluck? = none,  // one whose sound alone has been dealt
 }
+  claim @texts.size <= @pegs_to_add.size + 1
 
 // This tries every peg, so that a bad one is refused before any sound is made.
 pub fn Session.new(bare: Line, pegs: [Peg], one_by_one: Bool, core_count: Size) -> Session {
+  claim if succeeds {
+    result.dealt_count() == 0 and result.pluck_count() == if one_by_one { pegs.size + 1 } else { 1 }
+  }
+
   var pegged = copy bare
   for peg in pegs { pegged.clip(peg) }
   if one_by_one {
@@ -40,7 +45,20 @@ pub fn Session.worker_count(self) -> Size {
   if @has_spare_cores() { 2 * @pluck_count() } else { min(@pluck_count(), @core_count) }
 }
 
+// How many plucks have been dealt out to be saved.
+pub spec fn Session.dealt_count(self) -> Int { @texts.size }
+
 pub fn Session.next(edit self) -> (Pluck, Duty)? {
+  // Each pluck is dealt out to be saved just once, in order, and there's work until they all are.
+  claim if result is some((pluck, duty)) and duty.saves {
+    pluck.number == (old self).dealt_count() and @dealt_count() == pluck.number + 1
+  } else {
+    @dealt_count() == (old self).dealt_count()
+  }
+
+  claim @dealt_count() <= @pluck_count() and @pluck_count() == (old self).pluck_count()
+  claim if result is none { @dealt_count() == @pluck_count() }
+
   if @unreported.take() is some(pluck) { return (pluck, :report) }
 
   pluck = try @next_pluck()
@@ -62,6 +80,10 @@ fn Session.next_pluck(edit self) -> Pluck? {
   Pluck { number, line: @line, newest }
 }
 
-pub fn Session.finish(edit self, number: Size, take report: Text) { @texts[number] = report }
+pub fn Session.finish(edit self, number: Size, take report: Text) {
+  claim @dealt_count() == (old self).dealt_count() and @pluck_count() == (old self).pluck_count()
+
+  @texts[number] = report
+}
 
 pub fn Session.reports(self) -> Text { @texts.join("") }

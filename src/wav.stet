@@ -37,6 +37,8 @@ const rounder = F64(3 << 51)
 
 // Encodes samples that are from -1 to 1 once they've been multiplied by `gain`.
 pub simd fn encode(samples: [F64], gain: F64 = 1.0) -> List<u8> {
+  claim result.size == 2 * samples.size
+
   var bytes = List.filled(2 * samples.size, u8(0)), at: Size = 0
   var clipped = zeros
   while at + row_size <= samples.size {

@@ -33,7 +33,32 @@ pub fn play_all(take plan: Session, settings: Settings, out: Path) -> Text {
   }
 }
 
+// Where a pluck's sound starts in the file, which is also where the one before it ends.
+spec fn start_of(number: Int, settings: Settings) -> Int { 44 + 2 * settings.sample_count * number }
+
+// Each pluck that this worker was told to save has been put, to its last byte.
+spec fn has_saved_its_plucks(settings: Settings) -> Bool {
+  every Plucks.next() returned job {
+    if job is some((pluck, duty)) and duty.saves {
+      output.has_put(start_of(pluck.number, settings), start_of(pluck.number + 1, settings))
+    }
+  }
+}
+
 fn work(settings: Settings) {
+  // A piece stays inside the pluck that the worker was just told to save.
+  claim before output.put(offset, bytes) {
+    last Plucks.next returned some((pluck, duty))
+      and duty.saves
+      and start_of(pluck.number, settings) <= offset
+      and offset + bytes.size <= start_of(pluck.number + 1, settings)
+  }
+
+  // It doesn't finish until there are no plucks left, and its own have no gaps.
+  claim before output.finish() {
+    last Plucks.next returned none and has_saved_its_plucks(settings)
+  }
+
   // A listener is large, so it's only made when there's a report to write, and then reused.
   var listener = Listener(0)
   while Plucks.next() is some((pluck, duty)) {
@@ -47,12 +72,11 @@ fn work(settings: Settings) {
 
     plucked = harp.pluck(pluck.line, settings.position, settings.ring)
     if duty.saves {
-      start = wav.header_size + 2 * settings.sample_count * pluck.number
       recording.record(
         plucked,
+        wav.header_size + 2 * settings.sample_count * pluck.number,
         settings.sample_count,
         hear: block => listener.hear(block),  // It ignores these unless it was restarted.
-        put: (offset, take bytes) => output.put(start + offset, bytes),
       )
     } else {
       report.listen(edit listener, plucked)
