@@ -9,3 +9,4 @@ export PROGRAM="$PWD/harp"
 
 python3 "$tests/listen.py"
 python3 "$tests/unchanged.py"
+python3 "$tests/work.py"

@@ -1,0 +1,47 @@
+# Counts the instructions that the built program runs for each sample, and checks that they depend
+# only on the number of pegs. Unlike a time, the count hardly changes on a busy machine: it varies
+# by under 1%, with how the threads take turns.
+import os
+import re
+import shutil
+import subprocess
+import sys
+from concurrent.futures import ThreadPoolExecutor
+
+RATE = 48_000
+
+# Lengths and tensions. After the usual line come a short one, the longest and the slackest, whose
+# delay lines have from 0.4 to 110 times as many cells.
+LINES = [(2, 484), (0.8, 484), (220, 484), (2, 0.0401)]
+
+
+def instructions(arguments):
+    counter = ["valgrind", "--tool=cachegrind", "--cache-sim=no", "--cachegrind-out-file=/dev/null"]
+    command = [*counter, os.environ["PROGRAM"], "-o", "/dev/null", *map(str, arguments)]
+    one_core = {**os.environ, "STET_CORES": "1"}
+    run = subprocess.run(command, check=True, capture_output=True, text=True, env=one_core)
+    return int(re.search(r"I +refs: +([\d,]+)", run.stderr)[1].replace(",", ""))
+
+
+def per_sample(meters, newtons, peg_count):
+    """Compares two lengths of one pluck. By 0.7 seconds, the report has heard enough and the loudest
+    sample is past, and at 1.7 the sound is still being simulated."""
+    pegs = [round(meters * (i + 1) / (peg_count + 1), 4) for i in range(peg_count)]
+    pluck = ["-l", meters, "-t", newtons, "-r", 1, *pegs]
+    return (instructions([*pluck, "-s", 1.7]) - instructions([*pluck, "-s", 0.7])) / RATE
+
+
+if not shutil.which("valgrind"):
+    with open(os.environ["SKIP_FILE"], "w") as file:
+        file.write("valgrind isn't installed, so the work per sample wasn't counted")
+    sys.exit()
+
+# Each of these has a loop of its own.
+for peg_count in [0, 12, 20, 36]:
+    with ThreadPoolExecutor() as pool:
+        usual, *others = pool.map(lambda line: per_sample(*line, peg_count), LINES)
+
+    # Eight pegs take about 135 instructions with AVX2, which is the most that valgrind offers.
+    assert 20 < usual / (peg_count // 8 + 1) < 400, f"{peg_count} pegs take {usual} a sample"
+    for line, work in zip(LINES[1:], others):
+        assert abs(work / usual - 1) < 0.03, f"{peg_count} pegs take {work} on {line}, not {usual}"
