@@ -1,11 +1,10 @@
 # Counts the instructions that the built program runs for each sample, and checks that they depend
-# only on the number of pegs. Unlike a time, the count hardly changes on a busy machine: it varies
-# by under 1%, with how the threads take turns.
+# only on the number of pegs. Unlike a time, the count hardly changes on a busy machine.
 import os
-import re
 import shutil
 import subprocess
 import sys
+import tempfile
 from concurrent.futures import ThreadPoolExecutor
 
 RATE = 48_000
@@ -16,11 +15,18 @@ LINES = [(2, 484), (0.8, 484), (220, 484), (2, 0.0401)]
 
 
 def instructions(arguments):
-    counter = ["valgrind", "--tool=cachegrind", "--cache-sim=no", "--cachegrind-out-file=/dev/null"]
-    command = [*counter, os.environ["PROGRAM"], "-o", "/dev/null", *map(str, arguments)]
-    one_core = {**os.environ, "STET_CORES": "1"}
-    run = subprocess.run(command, check=True, capture_output=True, text=True, env=one_core)
-    return int(re.search(r"I +refs: +([\d,]+)", run.stderr)[1].replace(",", ""))
+    """Leaves out Stet's runtime, whose locks and allocator vary with how the threads take turns."""
+    with tempfile.NamedTemporaryFile("r") as counts:
+        counter = ["valgrind", "--tool=cachegrind", "--cache-sim=no", f"--cachegrind-out-file={counts.name}"]
+        command = [*counter, os.environ["PROGRAM"], "-o", "/dev/null", *map(str, arguments)]
+        subprocess.run(command, check=True, capture_output=True, env={**os.environ, "STET_CORES": "1"})
+        total = 0
+        for row in counts:
+            if row.startswith("fn="):
+                is_runtime = row.startswith("fn=rt.")
+            elif row[0].isdigit() and not is_runtime:
+                total += int(row.split()[1])
+        return total
 
 
 def per_sample(meters, newtons, peg_count):
@@ -44,4 +50,4 @@ for peg_count in [0, 12, 20, 36]:
     # Eight pegs take about 135 instructions with AVX2, which is the most that valgrind offers.
     assert 20 < usual / (peg_count // 8 + 1) < 400, f"{peg_count} pegs take {usual} a sample"
     for line, work in zip(LINES[1:], others):
-        assert abs(work / usual - 1) < 0.03, f"{peg_count} pegs take {work} on {line}, not {usual}"
+        assert abs(work / usual - 1) < 0.01, f"{peg_count} pegs take {work} on {line}, not {usual}"
