@@ -3,10 +3,11 @@
 ## Open questions
 - The spec gives no figure for its "small tolerance". It's taken as one cent, a hundredth of a semitone.
 - The spec doesn't say whether a peg may be too close to a post. A post ends a stretch just as a peg does, so that's refused too.
+- The spec gives no tolerance for a pegged line. On the usual line the note is within a cent of a real string's, but on the highest, at 5,000 Hz, it can be 23 cents flat. That's accepted.
 
 ## What must always hold
 1. A bare line sounds the pitch that its length, tension and weight predict, to within a cent.
-2. Every pluck dies away, wherever the pegs are and whatever they weigh.
+2. Every pluck dies away, wherever the pegs are and whatever they weigh. The whole line's energy falls by at least 60 dB in each `--ring` time, though what I hear may fall by less from its own peak.
 3. Pegs that are too close together to model are refused, and any that are far enough apart are accepted.
 4. Pegs shift the note and its overtones as real weights on a real string would.
 5. The frequencies that I'm told about are really in the sound.
