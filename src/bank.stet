@@ -20,11 +20,7 @@ pub fn Circle.new(edit cells: List<F64>) -> Circle {
     and every i in 0..old cells.size { identical(cells[i], (old cells)[i]) }
 
   var size: Size = row_size
-  while size < cells.size {
-    invariant size >= row_size and size & (size - 1) == 0
-
-    size *= 2
-  }
+  while size < cells.size { size *= 2 }
 
   // The extra row is never used, but lets the compiler see that no index can be out of range.
   cells.grow_to(size + row_size, 0.0)
@@ -68,11 +64,9 @@ proof fn row_is_whole(circle: Circle, row: Int, offset: Int) {
 
   require 0 <= row <= circle.last_cell, row % row_size == 0, 0 <= offset <= circle.last_cell
 
-  claim if row <= offset < row + row_size {
-    circle.index_of(offset) == circle.index_of(row) + (offset - row)
-  } else {
-    not (circle.index_of(row) <= circle.index_of(offset) < circle.index_of(row) + row_size)
-  }
+  spec apart = circle.index_of(offset) - circle.index_of(row)
+  claim if row <= offset < row + row_size { apart == offset - row } by bits
+  claim if 0 <= apart < row_size { apart == offset - row } by bits
 }
 
 pub type Bank {

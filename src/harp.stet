@@ -160,9 +160,6 @@ pub fn pluck(line: Line, position: Micrometers, ring: RingSeconds) -> Harp {
       section.even.is_beyond(0) and section.odd.end() <= cells.size
     }
 
-    invariant every i, section in sections { section.has_pegs(line, i) }
-    invariant every i, section in sections { section.has_stretches(stretches, i, cells) }
-
     sections.push(Section(line, stretches, number, edit cells))
   }
 
@@ -228,7 +225,7 @@ pub fn Harp.play(edit self, edit samples: [F64]) {
   claim every i in old @samples_to_rest..samples.size { samples[i] == 0.0 }
 
   // The stretches and the pegs stay as they were set up.
-  claim have_same_parts(@sections, old @sections)
+  claim have_same_parts(@sections, old @sections) and @fade == old @fade
 
   count = min(samples.size, @samples_to_rest)
   @samples_to_rest -= count
@@ -296,7 +293,7 @@ simd fn play_few<n>(
   for i in 0..n { sections[i] = stored[i] }
 
   for done, edit sample in samples {
-    invariant have_same_parts(sections, stored)
+    // Each sample turns the circle by a row, and only the banks' newest rows are written.
     invariant has_turned(stored, at_first, Snapshot { circle, cells }, done)
 
     var even = [zeros; n], odd = [zeros; n], leaving = [zeros; n]
@@ -308,7 +305,6 @@ simd fn play_few<n>(
     }
 
     for i in 0..n {
-      invariant have_same_parts(sections, stored)
       invariant has_turned(stored, at_first, Snapshot { circle, cells }, done)
 
       arriving = SectionWaves { even: even[i], odd: odd[i] }
@@ -348,7 +344,6 @@ simd fn play_many(
   var circle = start
   last = sections.size - 1
   for done, edit sample in samples {
-    invariant have_same_parts(sections, old sections)
     invariant has_turned(old sections, at_first, Snapshot { circle, cells }, done)
 
     first = sections[0].arrivals(sections[0].oldest(cells, circle), fade)

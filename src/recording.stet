@@ -58,7 +58,6 @@ pub fn record(
   for start in 0..peak_start by block_size {
     invariant start % block_size == 0
 
-    prove start + block_size <= peak_start
     harp.play(edit buffer)
     output.put(first_byte + 2 * start, encode(edit buffer, peak, sample_count - start))
   }
