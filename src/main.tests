@@ -104,6 +104,18 @@ test "it reports the strongest frequencies" with scenarios {
   })
 }
 
+// By the theory of a loaded string, the first line's lowest modes are at 1.37, 9.16 and 9.88 Hz,
+// and the second's are at 17.49, 30.52 and 187.28 Hz.
+test "two modes that beat aren't reported as a frequency that's beside them" with scenarios {
+  with_tool(() => {
+    towels = run_command("-l 10 -t 100 -d 10 -p 2.75 -s 2 3.75:20 4.5:500").stdout
+    expect towels.contains("The lowest frequency above 2.50 Hz is 9.16 Hz")
+
+    short = run_command("-r 0.2 -p 1.3 0.35:50 1.4:1 1.5:100").stdout
+    expect short.contains("The lowest frequency above 50.00 Hz is 187.31 Hz")
+  })
+}
+
 test "one by one, it plays the bare line and then adds each peg in the order given" with scenarios {
   with_tool(() => {
     output = run_command("--one-by-one 1.2:4 0.5 -s 0.1").stdout
