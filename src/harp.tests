@@ -3,7 +3,7 @@ import ./drawn { PegCount }
 import ./line { Peg, sample_rate }
 import ./plain { Simulation }
 import ./spectrum
-import ./theory { IdealString }
+import ./theory { ideal }
 
 // Waves run along this line at 440 m/s, so it sounds at 110 Hz.
 fn two_meters() -> Line { Line(2_000_000, 484.0, 2.5) }
@@ -98,12 +98,6 @@ fn pegged(pegs: [(Int, F64)]) -> Line {
   }
 
   line
-}
-
-fn ideal(line: Line) -> IdealString {
-  masses = line.pegs.map(peg => (F64(peg.position) / 1e6, peg.weight / 1000.0))
-  length = F64(line.length) / 1e6
-  IdealString { length, tension: line.tension, density: line.density / 1000.0, masses }
 }
 
 test "one peg lowers the note as theory says" (place: Place, weight: Weight) {

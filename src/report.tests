@@ -1,4 +1,6 @@
+import ./drawn
 import ./harp { pluck }
+import ./theory { ideal }
 
 fn start_of(take harp: Harp, sample_count: Size, ring: RingSeconds) -> Listener {
   var heard = listener(sample_count, ring)
@@ -49,6 +51,48 @@ test "the shortest sound that's measured gives the pitch within a cent, and only
 
     // Above this, first-order filters really do put the overtones a few cents out.
     if peak.hertz < 5000.0 { expect (harmonic - harmonic.round()).abs() < 0.05 }
+  }
+}
+
+// The first column of a table, which has no rows if nothing stands out.
+fn listed_in(text: Str) -> List<F64> {
+  text.lines().filter_map(each => each.words().first()?.to_float())
+}
+
+type Dozen = Int where 0 <= it <= 12
+
+// Heavy pegs crowd the modes together, and a short sound can't tell them apart.
+test "on any line, the report lists only modes, each once, and has one for every peak" (
+  count: Dozen,
+) {
+  set_time_limit(120s)
+
+  bare = drawn.bare_line()
+  weight = drawn.weight_of(bare)
+  line = drawn.with_pegs(bare, count, min(weight / 100.0, 1e6), min(100.0 * weight, 1e6))
+  seconds = min(drawn.between(8.1, 40.0) / line.bare_pitch(), 10.0)
+  ring = drawn.ring(2.0 * seconds)
+  sample_count = (seconds * F64(sample_rate)).ceil().to_int() else panic("it's ten seconds at most")
+  var sound = start_of(pluck(line, drawn.position(line), ring), sample_count, ring)
+  text = table_for(line, sound, 1_000_000)
+  listed = listed_in(text)
+  floor = spectrum.lowest_measurable(sound.size)
+
+  // That's a cent, the table's rounding, and the simulation's own error at high frequencies.
+  for i, hertz in listed {
+    tolerance = 0.005 + hertz * (0.000_58 + (hertz / 10_000.0).powi(2))
+    expect ideal(line).has_mode_between(hertz - tolerance, hertz + tolerance)
+    expect hertz >= floor - 0.005 and (i == 0 or hertz > listed[i - 1])
+  }
+
+  if listed.first() is some(lowest) {
+    expect text.contains("Hz is {lowest.to_fixed(2)} Hz") and text.contains(" 0.0  #")
+  }
+
+  // The window spreads a tone over four cycles, so that's as far as a peak can be from its cause.
+  reach = 4.0 / seconds
+  for peak in sound.peaks() {
+    expect peak.hertz < floor + reach or listed.any(hertz => (hertz - peak.hertz).abs() < reach)
   }
 }
 

@@ -1,9 +1,16 @@
 // The exact frequencies of an ideal string with point masses on it. This shares nothing with the
 // simulation, and has no samples in it.
 import math { pi, tau }
+import ./line { Line }
 
 // In newtons, kilograms and meters. Each mass has its position and its weight, from left to right.
 pub data IdealString { length: F64, tension: F64, density: F64, masses: List<(F64, F64)> }
+
+pub fn ideal(line: Line) -> IdealString {
+  masses = line.pegs.map(peg => (F64(peg.position) / 1e6, peg.weight / 1000.0))
+  length = F64(line.length) / 1e6
+  IdealString { length, tension: line.tension, density: line.density / 1000.0, masses }
+}
 
 // Follows a standing wave from the left post, and returns its phase at the right one. Its height is
 // the sine of the phase, so the nth mode is where the result is n times pi.
