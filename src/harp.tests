@@ -2,6 +2,7 @@ import math { pi }
 import ./drawn { PegCount }
 import ./line { Peg, sample_rate }
 import ./plain { Simulation }
+import ./plain_spectrum { strongest }
 import ./spectrum
 import ./theory { ideal }
 
@@ -63,7 +64,7 @@ test "the highest lines are in tune, with the most and the least damping" {
 test "a line at 1 Hz is in tune" { check_pitch(220_000_000, 484.0, 2.5, 15, ring: 30.0) }
 
 test "a bare line's overtones are harmonics, as loud as a plucked string's" {
-  peaks = spectrum.strongest(spectrum.peaks(sound_of(two_meters(), 130_000, 1000.0, 0.2)), 10)
+  peaks = strongest(spectrum.peaks(sound_of(two_meters(), 130_000, 1000.0, 0.2)), 10)
   expect peaks.size == 10
   for i, peak in peaks {
     n = F64(i + 1)
@@ -74,7 +75,7 @@ test "a bare line's overtones are harmonics, as loud as a plucked string's" {
 }
 
 test "a pluck in the middle has no even harmonics" {
-  peaks = spectrum.strongest(spectrum.peaks(sound_of(two_meters(), 1_000_000, 4.0, 0.2)), 4)
+  peaks = strongest(spectrum.peaks(sound_of(two_meters(), 1_000_000, 4.0, 0.2)), 4)
   expect peaks.map(peak => peak.hertz.round()) == [110.0, 330.0, 550.0, 770.0]
 }
 
@@ -153,10 +154,8 @@ test "pegs on any line lower the note as theory says, and every peak is a mode" 
 test "moving a peg by a ninth of a sample always shifts the note" {
   var previous = 110.0
   for place in 500..=520 {
-    hertz = spectrum.strongest(
-      spectrum.peaks(sound_of(pegged([(place, 3.0)]), 290_000, 4.0, 0.2)),
-      9,
-    )[0].hertz
+    hertz =
+      strongest(spectrum.peaks(sound_of(pegged([(place, 3.0)]), 290_000, 4.0, 0.2)), 9)[0].hertz
     expect hertz < previous
     previous = hertz
   }
@@ -284,7 +283,7 @@ test "a dead sound never turns into slow subnormal floats" {
 }
 
 test "the heaviest damping leaves the overtones in tune" {
-  for peak in spectrum.strongest(
+  for peak in strongest(
     spectrum.peaks(sound_of(Line(1_400_000, 484.0, 2.5), 14_000, 0.1, 0.06)),
     20,
   ) {

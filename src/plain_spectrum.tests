@@ -27,6 +27,14 @@ pub fn peaks(sound: [F64]) -> List<Peak> {
   found.map(peak => Peak { ..peak, level: peak.level - top })
 }
 
+// Keeps up to `count` of the strongest peaks, from the lowest frequency to the highest.
+pub fn strongest(found: [Peak], count: Int) -> List<Peak> {
+  found
+    .sorted_by(peak => -peak.level)
+    .first_items(min(count, found.size))
+    .sorted_by(peak => peak.hertz)
+}
+
 // Applies Nuttall's window, which falls smoothly to zero and so hides the pluck's sudden start.
 fn windowed(sound: [F64]) -> List<F64> {
   List.filled_by(sound.size, i => {

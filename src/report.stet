@@ -3,6 +3,7 @@ import unicode
 import ./damping { RingSeconds }
 import ./harp { Harp }
 import ./line { Line, Micrometers, Peg, meters, sample_rate }
+import ./modes { Modes, is_within_a_cent }
 import ./spectrum { Listener, Peak, faintest_level }
 
 // With fewer periods than this, neighboring harmonics blur into peaks that aren't really there.
@@ -43,7 +44,7 @@ const picture_width = 60
 
 fn column(line: Line, position: Micrometers) -> Int { position * picture_width / line.length }
 
-pub fn frequencies(line: Line, edit sound: Listener, count: Int) -> Text {
+pub fn frequencies(line: Line, ring: RingSeconds, edit sound: Listener, count: Int) -> Text {
   seconds_needed = fewest_periods / line.bare_pitch()
   if F64(sound.size) / F64(sample_rate) < seconds_needed {
     seconds = (100.0 * seconds_needed).ceil() / 100.0
@@ -51,16 +52,58 @@ pub fn frequencies(line: Line, edit sound: Listener, count: Int) -> Text {
       + "--seconds {seconds} and --ring {max(2.0 * seconds, 0.1)}.\n"
   }
 
-  floor = spectrum.lowest_measurable(sound.size).to_fixed(2)
-  peaks = sound.peaks()
-  lowest = peaks.first() else return "No frequency above {floor} Hz stands out.\n"
+  measured = Measurement {
+    peaks: sound.peaks(),
+    floor: spectrum.lowest_measurable(sound.size),
+    modes: Modes(line, ring),
+  }
+
+  floor = measured.floor.to_fixed(2)
+  lowest = measured.lowest() else return "No frequency above {floor} Hz stands out.\n"
 
   var rows: List<List<Text>> = [["Hz", "x bare", "note", "dB"]]
-  for peak in spectrum.strongest(peaks, count) { rows.push(row(peak, line.bare_pitch())) }
+  for peak in measured.strongest(count) { rows.push(row(peak, line.bare_pitch())) }
 
   // Pegs often leave the note itself too weak for the table.
-  "The lowest frequency above {floor} Hz is {with_note(lowest.hertz)}. The strongest are:\n"
+  "The lowest frequency above {floor} Hz is {with_note(lowest)}. The strongest are:\n"
     + unicode.format_table(rows, [:right, :right, :left, :right, :left])
+}
+
+// A sound's peaks from the lowest to the highest, the lowest frequency that it's long enough to
+// measure, and the modes of the line that made it.
+type Measurement { peaks: List<Peak>, floor: F64, modes: Modes }
+
+// The frequency that a peak stands for, which is the nearest mode's if it's over a cent from any.
+// It stands for none if that mode is too low to measure, or has a peak of its own.
+fn Measurement.tone_of(self, peak: Peak) -> F64? {
+  if @modes.has_one_within_a_cent(peak.hertz) { return peak.hertz }
+
+  mode = @modes.nearest(peak.hertz)
+  if mode < @floor or @peaks.any(other => is_within_a_cent(other.hertz, mode)) { return none }
+  mode
+}
+
+fn Measurement.lowest(self) -> F64? {
+  for peak in @peaks {
+    if @tone_of(peak) is some(hertz) { return hertz }
+  }
+
+  none
+}
+
+// Up to `count` tones from the lowest to the highest, with levels relative to the strongest.
+fn Measurement.strongest(self, count: Int) -> List<Peak> {
+  var tones = List<Peak>()
+  for peak in @peaks.sorted_by(each => -each.level) {
+    if tones.size == count { break }
+    if @tone_of(peak) is some(hertz) and not tones.any(tone => tone.hertz == hertz) {
+      tones.push(Peak { hertz, level: peak.level })
+    }
+  }
+
+  tones
+    .map(tone => Peak { ..tone, level: tone.level - tones[0].level })
+    .sorted_by(tone => tone.hertz)
 }
 
 fn with_note(hertz: F64) -> Text { "{hertz.to_fixed(2)} Hz ({note_name(hertz)})" }

@@ -8,8 +8,8 @@ fn start_of(take harp: Harp, sample_count: Size, ring: RingSeconds) -> Listener 
   heard
 }
 
-fn table_for(line: Line, take sound: Listener, count: Int) -> Text {
-  frequencies(line, edit sound, count)
+fn table_for(line: Line, ring: RingSeconds, take sound: Listener, count: Int) -> Text {
+  frequencies(line, ring, edit sound, count)
 }
 
 test "notes are named" {
@@ -74,13 +74,15 @@ test "on any line, the report lists only modes, each once, and has one for every
   ring = drawn.ring(2.0 * seconds)
   sample_count = (seconds * F64(sample_rate)).ceil().to_int() else panic("it's ten seconds at most")
   var sound = start_of(pluck(line, drawn.position(line), ring), sample_count, ring)
-  text = table_for(line, sound, 1_000_000)
+  text = table_for(line, ring, sound, 1_000_000)
   listed = listed_in(text)
   floor = spectrum.lowest_measurable(sound.size)
 
-  // That's a cent, the table's rounding, and the simulation's own error at high frequencies.
+  // That's a cent, the table's rounding, and the simulation's own error on high lines and at high
+  // frequencies.
+  share = 0.000_58 + 0.000_7 * (line.bare_pitch() / 1000.0).powi(2)
   for i, hertz in listed {
-    tolerance = 0.005 + hertz * (0.000_58 + (hertz / 10_000.0).powi(2))
+    tolerance = 0.005 + hertz * (share + (hertz / 10_000.0).powi(2))
     expect ideal(line).has_mode_between(hertz - tolerance, hertz + tolerance)
     expect hertz >= floor - 0.005 and (i == 0 or hertz > listed[i - 1])
   }
@@ -96,16 +98,26 @@ test "on any line, the report lists only modes, each once, and has one for every
   }
 }
 
+test "a shorter table has the strongest rows of a longer one" {
+  var line = Line(10_000_000, 100.0, 10.0)
+  line.clip(Peg { position: 3_750_000, weight: 20.0 })
+  line.clip(Peg { position: 4_500_000, weight: 500.0 })
+  sound = start_of(pluck(line, 2_750_000, 4.0), 96_000, 4.0)
+  expect listed_in(table_for(line, 4.0, sound, 1000)).first_items(3) == [9.16, 9.88, 16.59]
+  expect listed_in(table_for(line, 4.0, sound, 3)) == [9.88, 27.94, 40.77]
+}
+
 test "a sound that's too short gets advice that works, in place of a table" {
   line = Line(44_000_000, 484.0, 2.5)
   harp = pluck(line, 4_400_000, 3.2)
-  expect table_for(line, start_of(harp, 76_799, 3.2), 1)
+  expect table_for(line, 3.2, start_of(harp, 76_799, 3.2), 1)
     == "The sound is too short to measure so low a line. That takes at least "
       + "--seconds 1.6 and --ring 3.2.\n"
-  expect table_for(line, start_of(harp, 76_800, 3.2), 1).contains("5.00   1.000  below hearing")
+  expect table_for(line, 3.2, start_of(harp, 76_800, 3.2), 1)
+    .contains("5.00   1.000  below hearing")
 }
 
 test "silence has no table" {
-  expect table_for(Line(2_000_000, 484.0, 2.5), Listener.of(List.filled(4800, 0.0)), 8)
+  expect table_for(Line(2_000_000, 484.0, 2.5), 4.0, Listener.of(List.filled(4800, 0.0)), 8)
     == "No frequency above 50.00 Hz stands out.\n"
 }

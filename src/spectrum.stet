@@ -20,14 +20,6 @@ pub fn lowest_measurable(sample_count: Size) -> F64 {
   F64(fewest_cycles * sample_rate) / F64(sample_count)
 }
 
-// Keeps up to `count` of the strongest peaks, from the lowest frequency to the highest.
-pub fn strongest(found: [Peak], count: Int) -> List<Peak> {
-  found
-    .sorted_by(peak => -peak.level)
-    .first_items(min(count, found.size))
-    .sorted_by(peak => peak.hertz)
-}
-
 // Collects the start of a sound, a block at a time.
 pub type Listener {
   pub readonly size: Size,  // how many samples it listens to

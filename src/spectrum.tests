@@ -1,6 +1,6 @@
 import ./line { Line, Peg }
 import ./plain
-import ./plain_spectrum
+import ./plain_spectrum { strongest }
 
 // A tenth of a second of sine waves, each with a frequency and an amplitude, that fall by `fall`
 // dB.

@@ -44,7 +44,7 @@ pub fn Stretch.new(delay: F64, pitch: F64, damping: Damping) -> Stretch {
   // At a low frequency w, a pole p loses p / (1 - p)^2 * w^2 / 2. This solves that for p.
   loss = 2.0 * damping.treble_loss * delay
   lowpass = 2.0 * loss / (1.0 + 2.0 * loss + (1.0 + 4.0 * loss).sqrt())
-  lowpass_delay = (lowpass * angle.sin()).atan2(1.0 - lowpass * angle.cos()) / angle
+  lowpass_delay = pole_lag(lowpass, angle) / angle
 
   // A fraction near 0 would put the tap's pole near the unit circle, where it rings.
   whole = (delay - lowpass_delay - 0.5).floor()
@@ -60,6 +60,15 @@ pub fn Stretch.new(delay: F64, pitch: F64, damping: Damping) -> Stretch {
     lowpass,
   }
 }
+
+// How far a tone falls behind as it crosses, in radians. `angle` is how far it turns in a sample.
+pub fn Stretch.lag(self, angle: F64) -> F64 {
+  tap_lag = angle + 2.0 * pole_lag(-@tap, angle)
+  F64(@cells.size) * angle + tap_lag + pole_lag(@lowpass, angle)
+}
+
+// The same, for a filter with just this one pole.
+fn pole_lag(pole: F64, angle: F64) -> F64 { (pole * angle.sin()).atan2(1.0 - pole * angle.cos()) }
 
 // Holds the stretch still in a shape, which gives its height at each distance in samples from its
 // left end. A still slope is two equal and opposite waves. Each cell takes the mean slope of the

@@ -94,6 +94,6 @@ fn describe(pluck: Pluck, edit sound: Listener, settings: Settings) -> Text {
   var text = "\n"
   if pluck.newest is some(peg) { text.add(report.clipping(peg)) }
   text.add(report.picture(pluck.line, settings.position))
-  text.add(report.frequencies(pluck.line, edit sound, settings.top))
+  text.add(report.frequencies(pluck.line, settings.ring, edit sound, settings.top))
   text
 }

@@ -1,5 +1,5 @@
-# Checks that the built program still saves and prints just what it did before it was tuned. Each
-# digest was taken from that program, and covers the report and every byte of the sound.
+# Checks that the built program still saves and prints just what it did. Each digest covers the
+# report and every byte of the sound, which is the same as before the program was tuned.
 import hashlib
 import os
 import subprocess
@@ -13,7 +13,7 @@ CASES = [
     ("d3ca0e62ef97d6d9", ""),
     ("bc8907058ea30adf", "-s 0.01 1"),
     ("882228040613edab", "-l 0.044 -r 0.1 -s 2"),
-    ("29396dc9f1adbc6a", "-l 220 -r 30 0.019:1000000 100:0 219.981"),
+    ("c78f5de87f20920c", "-l 220 -r 30 0.019:1000000 100:0 219.981"),
     ("db116bf153fe8457", "-p 0.000001 -r 1 -s 10 0.6:500"),
     ("55312621c219decf", "-p 1.9 -r 1000 -s 30 0.7:2000 1.3:2000"),
     ("8216ff257098546d", "-p 1.9 -r 1000 -s 30 --one-by-one 0.7:2000 1.3:2000 1:900"),

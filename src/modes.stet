@@ -1,0 +1,72 @@
+// Works out the frequencies at which the simulated line can ring, which are its modes.
+//
+// A spectrum's peaks aren't always at them. Two modes that are too close for the measured sound to
+// separate beat against each other, and that can make a peak between them or beside both.
+import math { pi }
+import ./damping { Damping, RingSeconds, radians_per_sample }
+import ./line { Line, sample_rate }
+import ./stretch { Stretch }
+
+pub type Modes {
+  stretches: List<Stretch>,
+  weights: List<F64>,  // each peg's, as a multiple of the weight of one sample's length of line
+}
+
+pub fn Modes.new(line: Line, ring: RingSeconds) -> Modes {
+  damping = Damping(ring, line.bare_pitch())
+  Modes {
+    stretches: line.stretch_ends().map(((start, end)) => {
+      Stretch(line.samples_along(end - start), line.bare_pitch(), damping)
+    }),
+    weights: line.pegs.map(peg => peg.weight / line.grams_per_sample()),
+  }
+}
+
+const highest_hertz = F64(sample_rate) / 2.0
+
+// Follows a standing wave from the left post, and counts the half waves up to the right one. That
+// rises with the frequency, and is n at the nth mode.
+fn Modes.half_waves(self, hertz: F64) -> F64 {
+  angle = radians_per_sample(min(hertz, highest_hertz))
+
+  // A junction steps by the trapezoidal rule, so a peg feels this in place of the angle itself.
+  shaking = 2.0 * (angle / 2.0).tan()
+
+  // The wave's height is the sine of its phase. A peg keeps the height, and bends the line.
+  var phase = @stretches[0].lag(angle)
+  for i, weight in @weights {
+    node = (phase / pi).floor() * pi
+    (height, slope) = ((phase - node).sin().abs(), (phase - node).cos())
+    phase = node + height.atan2(slope - weight * shaking * height) + @stretches[i + 1].lag(angle)
+  }
+
+  phase / pi
+}
+
+// The frequency that has this many half waves, to a hundred-thousandth of a hertz.
+fn Modes.hertz_with(self, half_waves: F64) -> F64 {
+  var low = 0.0, high = highest_hertz
+  for _ in 0..32 {
+    middle = (low + high) / 2.0
+    if @half_waves(middle) < half_waves { low = middle } else { high = middle }
+  }
+
+  low
+}
+
+const cent = F64(2).pow(1.0 / 1200.0)
+
+pub fn is_within_a_cent(a: F64, b: F64) -> Bool { b / cent <= a <= b * cent }
+
+// Every stretch has a whole number of half waves at the highest frequency, so that's always a mode.
+pub fn Modes.has_one_within_a_cent(self, hertz: F64) -> Bool {
+  is_within_a_cent(hertz, highest_hertz)
+    or @half_waves(hertz / cent).floor() < @half_waves(hertz * cent).floor()
+}
+
+// Zero counts as a mode, since a pull that's steady but fading is in the sound too.
+pub fn Modes.nearest(self, hertz: F64) -> F64 {
+  count = @half_waves(hertz).floor()
+  (below, above) = (@hertz_with(count), @hertz_with(count + 1.0))
+  if hertz - below <= above - hertz { below } else { above }
+}

@@ -1,0 +1,43 @@
+import ./drawn
+import ./harp { pluck }
+import ./line { Peg }
+import ./spectrum
+import ./theory { ideal }
+
+type Dozen = Int where 0 <= it <= 12
+
+test "on any line, the note is the ideal string's, to within the simulation's error" (
+  count: Dozen,
+) {
+  line = drawn.pegged_line(count)
+  note = ideal(line).mode(1)
+  hertz = Modes(line, drawn.ring()).hertz_with(1.0)
+
+  // That's a tenth of a cent, and 1.2 more times the square of the bare pitch in kilohertz.
+  share = 0.000_06 + 0.000_7 * (line.bare_pitch() / 1000.0).powi(2)
+  expect (hertz - note).abs() < 1e-5 + note * share
+}
+
+// Here the ideal string is up to a semitone out, and only the simulation's own modes will do.
+test "a high line's peaks are at its modes, right up to half the sample rate" {
+  var line = Line(133_421, 484.0, 2.5)
+  line.clip(Peg { position: 21_200, weight: 0.000_438_5 })
+  line.clip(Peg { position: 90_100, weight: 2.610_969_3 })
+  var harp = pluck(line, 43_637, 0.336), sound = List.filled(3998, 0.0)
+  harp.play(edit sound)
+
+  (modes, peaks) = (Modes(line, 0.336), spectrum.peaks(sound))
+  expect peaks.any(peak => peak.hertz > 23_990.0)
+  for peak in peaks {
+    expect modes.has_one_within_a_cent(peak.hertz)
+    expect is_within_a_cent(peak.hertz, modes.nearest(peak.hertz))
+  }
+}
+
+test "between two modes, the nearer is chosen" {
+  modes = Modes(Line(2_000_000, 484.0, 2.5), 4.0)
+  expect [54.0, 56.0, 164.0, 166.0].map(hertz => modes.nearest(hertz).round_to(2))
+    == [0.0, 110.0, 110.0, 220.0]
+  expect modes.has_one_within_a_cent(each(109.94, 110.06))
+  expect not modes.has_one_within_a_cent(each(109.93, 110.07))
+}
