@@ -58,6 +58,24 @@ test "what can't be modeled is refused, and the old sound is kept" with scenario
   })
 }
 
+// Waves run along these at 120 m/s, so two samples are 5 mm, and 12 mm of line sounds 5,000 Hz.
+test "a line or a gap that's exactly at its limit is accepted" with scenarios {
+  with_tool(() => {
+    result = run_command("-t 10.08 -d 0.7 -s 0.01 {each("1 1.005", "0.005", "-l 0.012")}")
+    expect result.stderr == "" and result.exit_code == 0
+  })
+}
+
+test "a line that's just out of range isn't said to be in it" with scenarios {
+  with_tool(() => {
+    (command, hertz) = each(("-l 220.001", "0.9999"), ("-l 0.044 -t 484.000001", "5000.0001"))
+    expect_refusal(
+      command,
+      "this line would sound at {hertz} Hz, and only 1 to 5000 Hz can be modeled",
+    )
+  })
+}
+
 test "a number that's out of range is refused" with scenarios {
   with_tool(() => {
     for command in ["x", "1:-3", "-l 0", "-l nan", "-t 0", "-d inf", "-r 0", "-s 0", "-s 1e9"] {
