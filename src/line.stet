@@ -74,9 +74,10 @@ pub type Line {
 }
   claim 0 < @smallest_gap <= @length
 
-  // The gap is two samples' travel, rounded up by less than a millimeter. The rest is for rounding.
+  // The gap is two samples' travel, rounded up by less than a millimeter. Both sides allow for
+  // rounding in the peg's favor, so a gap that's a whole number of millimeters isn't rounded up.
   claim samples_at(wave_speed(@tension, @density), @smallest_gap) >= 2.0 - 1e-12
-  claim samples_at(wave_speed(@tension, @density), @smallest_gap - 1000) < 2.0 + 1e-12
+  claim samples_at(wave_speed(@tension, @density), @smallest_gap - 1000) < 2.0 - 1e-14
 
   claim every peg in @pegs { @smallest_gap <= peg.position <= @length - @smallest_gap }
   claim every i in 0..@pegs.size {

@@ -27,7 +27,29 @@ test "the smallest gap is at least two samples, and under a millimeter more" (
 ) {
   line = Line(length, tension, density) catch _ { return }
   expect line.samples_along(line.smallest_gap) >= 2.0 - 1e-12
-  expect line.samples_along(line.smallest_gap - 1000) < 2.0 + 1e-12
+  expect line.samples_along(line.smallest_gap - 1000) < 2.0 - 1e-14
+}
+
+type Millimeters = Int where 1 <= it <= 83
+type Decigrams = Int where 1 <= it <= 2000
+
+// At 24 m/s, two samples are a millimeter. The tension is what a person would type for the speed.
+test "a figure that's exactly at a limit is accepted, and a micrometer more is refused" (
+  gap: Millimeters,
+  decigrams: Decigrams,
+) {
+  speed = 24 * gap
+  (tension, density) = (F64(speed * speed * decigrams) / 10_000.0, F64(decigrams) / 10.0)
+  (at_5000_hertz, at_1_hertz) = (100 * speed, 500_000 * speed)
+  for length in [at_5000_hertz, at_1_hertz] {
+    expect Line(length, tension, density).smallest_gap == 1000 * gap
+  }
+
+  for length in [at_5000_hertz - 1, at_1_hertz + 1] {
+    message = { "{Line(length, tension, density).length} is accepted" } catch e { "{e}" }
+    quoted = message.words().get(5)?.to_float() else panic("no pitch in {message}")
+    expect quoted < 1.0 or quoted > 5000.0
+  }
 }
 
 test "a peg needs the smallest gap on both sides, and no more" {
