@@ -9,6 +9,10 @@ pub const highest_pitch = 5000.0
 // A stretch needs one whole sample in its delay lines, and the rest for its fractional tap.
 const shortest_stretch_in_samples = 2.0
 
+// A decimal tension or density is rarely exact in binary, so what's worked out from them can be a
+// hair past a limit that it's really at. This share is allowed for that.
+const rounding = 1e-13
+
 // Distances are whole numbers, so that a peg at exactly the smallest gap isn't left to rounding.
 pub type Micrometers = Int where 0 <= it <= 1_000_000_000
 
@@ -47,7 +51,7 @@ pub type Refusal =
 Refusal is Shown {
   fn text(self) -> Text {
     match self {
-      :pitch_out_of_range(hertz) => "this line would sound at {hertz.round_to(4)} Hz, and only "
+      :pitch_out_of_range(hertz) => "this line would sound at {quoted(hertz)} Hz, and only "
         + "{lowest_pitch} to {highest_pitch} Hz can be modeled"
       :too_short(gap) => "this line is too short to model: it needs to be {meters(gap)} m or more"
       :off_the_line(position) => "the peg at {meters(position)} m is past the end of the line"
@@ -56,6 +60,15 @@ Refusal is Shown {
       :near_peg(position, other, gap) => "the pegs at {meters(other)} m and {meters(position)} m "
         + "are too close together to model: on this line they need a gap of {meters(gap)} m"
     }
+  }
+}
+
+// Rounds a pitch that's out of range to four places, but never into the range.
+fn quoted(hertz: F64) -> F64 {
+  if hertz < lowest_pitch {
+    min(hertz, lowest_pitch - 1e-4).round_to(4)
+  } else {
+    max(hertz, highest_pitch + 1e-4).round_to(4)
   }
 }
 
@@ -91,10 +104,13 @@ pub fn Line.new(length: Micrometers, tension: Newtons, density: GramsPerMeter) -
 
   speed = wave_speed(tension, density)
   pitch = speed / (2.0 * meters(length))
-  if not (lowest_pitch <= pitch <= highest_pitch) { fail :pitch_out_of_range(pitch) }
+  if not (lowest_pitch * (1.0 - rounding) <= pitch <= highest_pitch * (1.0 + rounding)) {
+    fail :pitch_out_of_range(pitch)
+  }
 
   // The gap is rounded up to a whole millimeter, so that a refusal can quote it exactly.
-  millimeters = (1000.0 * shortest_stretch_in_samples * speed / F64(sample_rate)).ceil()
+  exact = 1000.0 * shortest_stretch_in_samples * speed / F64(sample_rate)
+  millimeters = (exact * (1.0 - rounding)).ceil()
   smallest_gap = 1000 * (millimeters.to_int(1, 1_000_000) else panic("the speed is in range"))
   if length < smallest_gap { fail :too_short(smallest_gap) }
   Line { length, tension, density, smallest_gap, pegs: [] }

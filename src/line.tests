@@ -47,8 +47,8 @@ test "a figure that's exactly at a limit is accepted, and a micrometer more is r
 
   for length in [at_5000_hertz - 1, at_1_hertz + 1] {
     message = { "{Line(length, tension, density).length} is accepted" } catch e { "{e}" }
-    quoted = message.words().get(5)?.to_float() else panic("no pitch in {message}")
-    expect quoted < 1.0 or quoted > 5000.0
+    hertz = message.words().get(5)?.to_float() else panic("no pitch in {message}")
+    expect hertz < 1.0 or hertz > 5000.0
   }
 }
 
