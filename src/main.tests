@@ -134,6 +134,14 @@ test "two modes that beat aren't reported as a frequency that's beside them" wit
   })
 }
 
+// This line has strong modes at 1.91 and 3.12 Hz, which two seconds can't tell apart.
+test "a mode that's swamped by one too low to measure isn't said not to be there" with scenarios {
+  with_tool(() => {
+    shirts = run_command("-l 10 -t 100 -d 10 -p 2 -s 2 3:200 7:200").stdout
+    expect shirts.contains("The lowest frequency above 3.12 Hz is 12.96 Hz")
+  })
+}
+
 test "one by one, it plays the bare line and then adds each peg in the order given" with scenarios {
   with_tool(() => {
     output = run_command("--one-by-one 1.2:4 0.5 -s 0.1").stdout
