@@ -98,6 +98,25 @@ test "on any line, the report lists only modes, each once, and has one for every
   }
 }
 
+type FewPegs = Int where 1 <= it <= 3
+
+// A tenth of a second can't measure anything under 50 Hz, and these pegs put modes on both sides of
+// that. Frequencies within its 40 Hz of each other may be reported as one.
+test "a longer sound has nothing strong where a short one's report says that there's nothing" (
+  count: FewPegs,
+  at: Percent,
+) {
+  line = drawn.with_pegs(Line(2_000_000, 484.0, 2.5), count, 5.0, 50.0)
+  harp = pluck(line, 20_000 * at, 1000.0)
+  text = table_for(line, 1000.0, start_of(harp, 4800, 1000.0), 1)
+  [floor, lowest, ..] = text.words().filter_map(word => word.to_float()) else panic("{text}")
+
+  var longer = start_of(harp, 48_000, 1000.0)
+  for peak in longer.peaks() {
+    expect peak.level < -30.0 or not (floor + 0.1 < peak.hertz < lowest - 40.0)
+  }
+}
+
 test "a shorter table has the strongest rows of a longer one" {
   var line = Line(10_000_000, 100.0, 10.0)
   line.clip(Peg { position: 3_750_000, weight: 20.0 })
