@@ -23,5 +23,5 @@
 - An existing output file is replaced. A sound that's too long for a WAV file, about 12 hours, is refused.
 - The report measures the start of each pluck: half the ring time, or 11 seconds, or the whole recording, whichever is shortest. Its levels are those of that part, relative to the strongest frequency.
 - A peak that's over a cent from every mode of the simulated line is reported at the nearest mode, with the level that was measured. It's left out if that mode is too low to measure, or has a peak of its own.
-- The report leaves out what's over 60 dB below the loudest part of the spectrum, or has fewer than five cycles in the measured part. It says what that lowest measurable frequency is.
+- The report leaves out what's over 60 dB below the loudest part of the spectrum, or has fewer than five cycles in the measured part. It says what that lowest measurable frequency is. If the line has a mode within four cycles above that which wasn't found, it gives that mode's frequency instead, since a lower one may have swamped it.
 - If the measured part has fewer than eight periods of the bare pitch, the sound is still saved, and the report says how long it needs to be in place of a table.

@@ -54,7 +54,7 @@ fn Modes.hertz_with(self, half_waves: F64) -> F64 {
   low
 }
 
-const cent = F64(2).pow(1.0 / 1200.0)
+pub const cent = F64(2).pow(1.0 / 1200.0)
 
 pub fn is_within_a_cent(a: F64, b: F64) -> Bool { b / cent <= a <= b * cent }
 
@@ -64,7 +64,9 @@ pub fn Modes.has_one_within_a_cent(self, hertz: F64) -> Bool {
     or @half_waves(hertz / cent).floor() < @half_waves(hertz * cent).floor()
 }
 
-// Zero counts as a mode, since a pull that's steady but fading is in the sound too.
+// Zero counts as a mode here and in `nearest`, since the sound can have a steady pull that fades.
+pub fn Modes.highest_below(self, hertz: F64) -> F64 { @hertz_with(@half_waves(hertz).floor()) }
+
 pub fn Modes.nearest(self, hertz: F64) -> F64 {
   count = @half_waves(hertz).floor()
   (below, above) = (@hertz_with(count), @hertz_with(count + 1.0))

@@ -3,7 +3,7 @@ import unicode
 import ./damping { RingSeconds }
 import ./harp { Harp }
 import ./line { Line, Micrometers, Peg, meters, sample_rate }
-import ./modes { Modes, is_within_a_cent }
+import ./modes { Modes, cent, is_within_a_cent }
 import ./spectrum { Listener, Peak, faintest_level }
 
 // With fewer periods than this, neighboring harmonics blur into peaks that aren't really there.
@@ -58,8 +58,11 @@ pub fn frequencies(line: Line, ring: RingSeconds, edit sound: Listener, count: I
     modes: Modes(line, ring),
   }
 
-  floor = measured.floor.to_fixed(2)
-  lowest = measured.lowest() else return "No frequency above {floor} Hz stands out.\n"
+  // A mode just above the floor may have been swamped, so the report only speaks for what's higher.
+  found = measured.lowest()
+  unclear = min(spectrum.lowest_clear(sound.size), (found else F64.infinity()) / cent)
+  floor = max(measured.floor, measured.modes.highest_below(unclear)).to_fixed(2)
+  lowest = found else return "No frequency above {floor} Hz stands out.\n"
 
   var rows: List<List<Text>> = [["Hz", "x bare", "note", "dB"]]
   for peak in measured.strongest(count) { rows.push(row(peak, line.bare_pitch())) }

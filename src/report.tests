@@ -109,7 +109,8 @@ test "a longer sound has nothing strong where a short one's report says that the
   line = drawn.with_pegs(Line(2_000_000, 484.0, 2.5), count, 5.0, 50.0)
   harp = pluck(line, 20_000 * at, 1000.0)
   text = table_for(line, 1000.0, start_of(harp, 4800, 1000.0), 1)
-  [floor, lowest, ..] = text.words().filter_map(word => word.to_float()) else panic("{text}")
+  figures = text.words().filter_map(word => word.to_float())
+  (floor, lowest) = (figures[0], if text.starts_with("No") { F64.infinity() } else { figures[1] })
 
   var longer = start_of(harp, 48_000, 1000.0)
   for peak in longer.peaks() {

@@ -11,13 +11,20 @@ pub data Peak { hertz: F64, level: F64 }
 // this far below the loudest part of the spectrum is left out, so that none is taken for a tone.
 pub const faintest_level = -60.0
 
-// The window spreads each tone over four cycles per sound on either side. With fewer cycles than
-// this, a tone runs into its own mirror image at zero.
-const fewest_cycles = 5
+// The window spreads each tone over this many cycles per sound on either side.
+const spread_cycles = 4
+
+// With fewer cycles than this, a tone runs into its own mirror image at zero.
+const fewest_cycles = spread_cycles + 1
 
 // The lowest frequency that can be measured in this many samples.
 pub fn lowest_measurable(sample_count: Size) -> F64 {
   F64(fewest_cycles * sample_rate) / F64(sample_count)
+}
+
+// A tone under this frequency can blur into one that's too low to measure, and be left out with it.
+pub fn lowest_clear(sample_count: Size) -> F64 {
+  F64((fewest_cycles + spread_cycles) * sample_rate) / F64(sample_count)
 }
 
 // Collects the start of a sound, a block at a time.
