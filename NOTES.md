@@ -1,22 +1,20 @@
 # Notes
 
 ## Open questions
-- The spec gives no figure for its "small tolerance". It's taken as one cent, a hundredth of a semitone.
-- The spec doesn't say whether a peg may be too close to a post. A post ends a stretch just as a peg does, so that's refused too.
-- The spec gives no tolerance for a pegged line. On the usual line the note is within a cent of a real string's, but on the highest, at 5,000 Hz, it can be 23 cents flat. Overtones are further out on high lines: on that one, the bare line's fourth harmonic is 50 cents flat, and with a peg a strong overtone can be two semitones out. That's accepted. Is it good enough? The alternative is a lower limit on the pitch, or a higher sample rate.
-- Should `--ring` be a promise about what's heard? It's about the line's energy, and what's heard can fall by as little as 41 dB in that time, with `-r 0.5 -s 1.5 -p 1.999 0.1:3082 1.9:1 1.55:22 0.6:640 1.85:2669`. The alternative is to record for longer by default.
-- Is the report sharp enough for heavy pegs? Modes within four cycles of each other in the measured part, which is 2 Hz by default, blur together. One can then be missing, or a faint one can get its neighbors' level, as 66.92 Hz does with `-l 10 -t 100 -d 10 -p 3.5 1.5:50 9.25:200 8:10 7.5:10 6.75:100`. The alternative is to work the levels out from theory, and not from the sound.
-- Should Ctrl-C clean up? It leaves the old file alone, but the unfinished sound stays beside it in a hidden file, of up to 4 GB, until the next save to that name.
+None.
 
 ## What must always hold
 1. A bare line sounds the pitch that its length, tension and weight predict, to within a cent.
 2. Every pluck dies away, wherever the pegs are and whatever they weigh. The whole line's energy falls by at least 60 dB in each `--ring` time, though what I hear may fall by less from its own peak.
-3. Pegs that are too close together to model are refused, and any that are far enough apart are accepted.
-4. Pegs shift the note and its overtones as real weights on a real string would.
+3. Pegs that are too close to each other or to a post to model are refused, and any that are far enough apart are accepted.
+4. Pegs shift the note and its overtones as real weights on a real string would, apart from the error on high lines that README.md states.
 5. The frequencies that I'm told about are really in the sound.
 6. A longer or slacker line costs no more work per sample, and a minute with a dozen pegs takes a second or two at most.
 7. I get a whole sound file that isn't clipped, or else my old file is left alone.
 8. The same command gives the same sound and the same report on any number of cores.
+9. `--follow` skips no overtone, and counts none twice. A peg never raises a number's frequency, nor takes it below where the number before it was.
+10. A row of `--follow` only has a level if that overtone is really in the sound.
+11. The saved sound and the rest of the report are exactly the same with and without `--follow`.
 
 ## Other rules
 - Distances are rounded to the micrometer, and the smallest gap is rounded up to a whole millimeter.
@@ -28,3 +26,8 @@
 - A peak that's over a cent from every mode of the simulated line is reported at the nearest mode, with the level that was measured. It's left out if that mode is too low to measure, or has a peak of its own.
 - The report leaves out what's over 60 dB below the loudest part of the spectrum, or has fewer than five cycles in the measured part. It says what that lowest measurable frequency is. If the line has a mode within four cycles above that which wasn't found, it gives that mode's frequency instead, since a lower one may have swamped it.
 - If the measured part has fewer than eight periods of the bare pitch, the sound is still saved, and the report says how long it needs to be in place of a table.
+- `--follow` takes a count from 1 to 100, and any other is refused before anything is saved. Its table ends each pluck's report, whatever `--top` is, and even if the sound is too short to measure or nothing stands out.
+- Number n is the nth lowest frequency of a real string with those weights on it, even if it's silent, below hearing or almost equal to the next. Shifts come from the unrounded frequencies, and never read -0.0.
+- A row's `dB` is the first of these that applies: `too low` for under five cycles in the measured part, or a sound that's too short to measure; `blurred` if another number, even one beyond the count, is under four cycles away; its level in the table of the strongest, if `--top` had no limit; and `faint`.
+- A row of the table of the strongest belongs to just one number, that of the simulated line's nearest mode. If a number has several, the nearest gives its level.
+- The table ends before the first number whose mode in the simulated line is over five cents from the real string's, and a sentence says so. Each pluck's table ends for itself, and a later one still has every shift.
