@@ -32,15 +32,20 @@ fn Modes.half_waves(self, hertz: F64) -> F64 {
   // A junction steps by the trapezoidal rule, so a peg feels this in place of the angle itself.
   shaking = 2.0 * (angle / 2.0).tan()
 
-  // The wave's height is the sine of its phase. A peg keeps the height, and bends the line.
   var phase = @stretches[0].lag(angle)
   for i, weight in @weights {
-    node = (phase / pi).floor() * pi
-    (height, slope) = ((phase - node).sin().abs(), (phase - node).cos())
-    phase = node + height.atan2(slope - weight * shaking * height) + @stretches[i + 1].lag(angle)
+    phase = phase_past_peg(phase, weight * shaking) + @stretches[i + 1].lag(angle)
   }
 
   phase / pi
+}
+
+// A standing wave's height is the sine of its phase. A peg keeps the height, and bends the line.
+// `inertia` is its weight, as a multiple of the weight of one radian of the wave.
+pub fn phase_past_peg(phase: F64, inertia: F64) -> F64 {
+  node = (phase / pi).floor() * pi
+  (height, slope) = ((phase - node).sin().abs(), (phase - node).cos())
+  node + height.atan2(slope - inertia * height)
 }
 
 // The frequency that has this many half waves, to a hundred-thousandth of a hertz.
