@@ -4,6 +4,7 @@ import cores
 import io
 import system
 import ./damping { RingSeconds }
+import ./follow { FollowCount }
 import ./line { GramsPerMeter, Line, Meters, Newtons, Peg, meters, micrometers, sample_rate }
 import ./report
 import ./session { Session }
@@ -25,6 +26,7 @@ data Options {
   seconds: Seconds?,             // how long to record a pluck, by default as long as it rings
   one_by_one: Bool,              // pluck the bare line, and again as each peg is clipped on
   top: Count = 8,                // how many frequencies to list
+  follow: FollowCount?,          // how many to follow as the pegs shift them, from the note up
   out: cli.File?,                // where to save the sound, by default harp.wav
 }
 
@@ -37,6 +39,7 @@ Options is cli.Cli {
   ring as "-r --ring SECONDS",
   seconds as "-s --seconds SECONDS",
   top as "-n --top COUNT",
+  follow as "--follow COUNT",
   out as "-o --out FILE"
 }
 
@@ -63,7 +66,14 @@ fn run(options: Options, out: Path) -> Text {
   sample_count = (seconds * F64(sample_rate)).round().to_int() else panic("Seconds is in range")
   if plan.pluck_count() * sample_count > wav.max_samples { fail Mistake.too_long }
 
-  settings = Settings { position, ring: options.ring, sample_count, top: options.top }
+  settings = Settings {
+    position,
+    ring: options.ring,
+    sample_count,
+    top: options.top,
+    follow: options.follow,
+  }
+
   report.prediction(bare) + worker.play_all(plan, settings, out)
 }
 

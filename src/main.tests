@@ -167,3 +167,31 @@ test "one by one, a bad last peg or too long a total is refused at once" with sc
     )
   })
 }
+
+test "--follow is in the help, and takes only a count from 1 to 100" with scenarios {
+  with_tool(() => {
+    expect run_command("--help").stdout.contains("--follow COUNT")
+    for count in ["101", "0", "-1", "1.5", "all"] {
+      result = run_command("--follow {count} 1")
+      expect result.exit_code == 2 and result.stdout == "" and result.stderr.contains("follow")
+    }
+
+    expect read_file("harp.wav") == "the old sound"
+    expect run_command("-s 0.01 --follow {each(1, 100)} 1").exit_code == 0
+  })
+}
+
+// Leaves out each table of --follow, which runs to the end of its pluck's report.
+fn without_follow(output: Str) -> Text {
+  output.split_text("\n\n").map(part => "{part.cut_text("\nThe note and").0}").join("\n\n")
+}
+
+test "--follow changes neither the sound nor the rest of the report" with scenarios {
+  with_tool(() => {
+    command = each("-s 0.2 1", "-s 0.1 --one-by-one 1.2:40 0.5", "-s 0.01", "-l 0.05 -s 0.1 0.022")
+    plain = run_command("{command} -o plain.wav").stdout.replace("plain.wav", "harp.wav")
+    followed = run_command("{command} --follow 100").stdout
+    expect followed != plain and without_follow(followed) == plain
+    expect saved("harp.wav") == saved("plain.wav")
+  })
+}

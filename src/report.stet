@@ -117,15 +117,18 @@ fn row(peak: Peak, bare_pitch: F64) -> List<Text> {
     peak.hertz.to_fixed(2),
     (peak.hertz / bare_pitch).to_fixed(3),
     note_name(peak.hertz),
-    (peak.level.round_to(1) + 0.0).to_fixed(1),  // Adding zero turns -0.0 into 0.0.
+    tenths(peak.level),
     "#".repeat(bar),
   ]
 }
 
+// Adding zero turns -0.0 into 0.0.
+pub fn tenths(number: F64) -> Text { (number.round_to(1) + 0.0).to_fixed(1) }
+
 const note_names: List<Text> = ["C", "C#", "D", "D#", "E", "F", "F#", "G", "G#", "A", "A#", "B"]
 
 // The nearest note in equal temperament, and how many cents sharp or flat of it the frequency is.
-fn note_name(hertz: F64) -> Text {
+pub fn note_name(hertz: F64) -> Text {
   // A4 is 440 Hz, and 57 semitones above C0, which is about the lowest note that anyone can hear.
   above_c0 = (5700.0 + 1200.0 * (hertz / 440.0).log2()).round().to_int() else panic("no frequency")
   semitones = (above_c0 + 50).floor_div(100)

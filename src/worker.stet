@@ -1,6 +1,7 @@
 // Plays a session's plucks on several cores, while one more saves them.
 import cores
 import ./damping { RingSeconds }
+import ./follow { FollowCount }
 import ./harp
 import ./line { Micrometers }
 import ./output { Abandoned, Pieces }
@@ -11,7 +12,13 @@ import ./spectrum { Listener }
 import ./wav
 
 // What's the same for every pluck.
-pub data Settings { position: Micrometers, ring: RingSeconds, sample_count: Size, top: Int }
+pub data Settings {
+  position: Micrometers,
+  ring: RingSeconds,
+  sample_count: Size,
+  top: Int,
+  follow: FollowCount? = none,
+}
 
 locked port Plucks = Session { next, finish, reports }
 
@@ -95,5 +102,6 @@ fn describe(pluck: Pluck, edit sound: Listener, settings: Settings) -> Text {
   if pluck.newest is some(peg) { text.add(report.clipping(peg)) }
   text.add(report.picture(pluck.line, settings.position))
   text.add(report.frequencies(pluck.line, settings.ring, edit sound, settings.top))
+  if settings.follow is some(count) { text.add(follow.overtones(pluck.line, pluck.newest, count)) }
   text
 }
