@@ -181,9 +181,11 @@ test "--follow is in the help, and takes only a count from 1 to 100" with scenar
   })
 }
 
-// Leaves out each table of --follow, which runs to the end of its pluck's report.
+// Leaves out what --follow adds, which runs to the end of its pluck's report.
 fn without_follow(output: Str) -> Text {
-  output.split_text("\n\n").map(part => "{part.cut_text("\nThe note and").0}").join("\n\n")
+  output.split_text("\n\n")
+    .map(part => "{part.cut_text("\nThe note and").0.cut_text("\nFrom number").0}")
+    .join("\n\n")
 }
 
 test "--follow changes neither the sound nor the rest of the report" with scenarios {
@@ -194,4 +196,25 @@ test "--follow changes neither the sound nor the rest of the report" with scenar
     expect followed != plain and without_follow(followed) == plain
     expect saved("harp.wav") == saved("plain.wav")
   })
+}
+
+fn expect_report(command: Str, report: Str) {
+  with_tool(() => {
+    expect run_command(command)
+      == CommandResult { stdout: "{report}\n\nSaved the sound in harp.wav.\n" }
+  })
+}
+
+test "if even the note isn't true, there's only the sentence that says so" with scenarios {
+  expected = """
+    With no pegs, this line should sound 4400.00 Hz (C#8 -14c).
+
+           v
+    |--------------------------o---------------------------------|
+    The lowest frequency above 2.50 Hz is 569.09 Hz (C#5 +45c). The strongest are:
+          Hz  x bare  note      dB
+    10632.40   2.416  E9 +14c  0.0  ##############################
+    From number 1 on, the sound isn't true to a real line.
+    """
+  expect_report("-l 0.05 --top 1 --follow 2 0.022:3", expected)
 }

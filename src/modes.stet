@@ -69,6 +69,15 @@ pub fn Modes.has_one_within_a_cent(self, hertz: F64) -> Bool {
     or @half_waves(hertz / cent).floor() < @half_waves(hertz * cent).floor()
 }
 
+// Whether the mode with this number is within so many cents of the frequency. This counts half
+// waves and doesn't look for the mode, since `hertz_with` is too coarse for a fraction of a hertz.
+pub fn Modes.is_near(self, number: Int, hertz: F64, cents: F64) -> Bool {
+  (low, high) = (hertz / cent.pow(cents), hertz * cent.pow(cents))
+  low < highest_hertz
+    and @half_waves(low) <= F64(number)
+    and (high >= highest_hertz or F64(number) <= @half_waves(high))
+}
+
 // Zero counts as a mode here and in `nearest`, since the sound can have a steady pull that fades.
 pub fn Modes.highest_below(self, hertz: F64) -> F64 { @hertz_with(@half_waves(hertz).floor()) }
 

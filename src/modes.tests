@@ -41,3 +41,23 @@ test "between two modes, the nearer is chosen" {
   expect modes.has_one_within_a_cent(each(109.94, 110.06))
   expect not modes.has_one_within_a_cent(each(109.93, 110.07))
 }
+
+type Number = Int where 1 <= it <= 100
+
+test "on any line, a mode is near just the frequencies that are within so many cents of it" (
+  count: Dozen,
+  number: Number,
+) {
+  modes = Modes(drawn.pegged_line(count), drawn.ring())
+
+  // This halves the ratio of its two ends, so it's as exact for a low mode as for a high one.
+  var low = 1e-9, high = highest_hertz
+  for _ in 0..50 {
+    middle = (low * high).sqrt()
+    if modes.half_waves(middle) < F64(number) { low = middle } else { high = middle }
+  }
+
+  for cents in [-5.01, -4.99, 0.0, 4.99, 5.01] {
+    expect modes.is_near(number, low * F64(2).pow(cents / 1200.0), 5.0) == (cents.abs() < 5.0)
+  }
+}

@@ -102,6 +102,9 @@ fn describe(pluck: Pluck, edit sound: Listener, settings: Settings) -> Text {
   if pluck.newest is some(peg) { text.add(report.clipping(peg)) }
   text.add(report.picture(pluck.line, settings.position))
   text.add(report.frequencies(pluck.line, settings.ring, edit sound, settings.top))
-  if settings.follow is some(count) { text.add(follow.overtones(pluck.line, pluck.newest, count)) }
+  if settings.follow is some(count) {
+    text.add(follow.overtones(pluck.line, pluck.newest, settings.ring, count))
+  }
+
   text
 }
