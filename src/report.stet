@@ -44,24 +44,26 @@ const picture_width = 60
 
 fn column(line: Line, position: Micrometers) -> Int { position * picture_width / line.length }
 
-pub fn frequencies(line: Line, ring: RingSeconds, edit sound: Listener, count: Int) -> Text {
-  seconds_needed = fewest_periods / line.bare_pitch()
-  if F64(sound.size) / F64(sample_rate) < seconds_needed {
-    seconds = (100.0 * seconds_needed).ceil() / 100.0
+fn seconds_needed(line: Line) -> F64 { fewest_periods / line.bare_pitch() }
+
+// Returns none if the sound is too short to measure so low a line.
+pub fn measure(line: Line, ring: RingSeconds, edit sound: Listener) -> Measurement? {
+  if F64(sound.size) / F64(sample_rate) < seconds_needed(line) { return none }
+
+  Measurement { peaks: sound.peaks(), sample_count: sound.size, modes: Modes(line, ring) }
+}
+
+pub fn frequencies(line: Line, measurement: Measurement?, count: Int) -> Text {
+  measured = measurement else {
+    seconds = (100.0 * seconds_needed(line)).ceil() / 100.0
     return "The sound is too short to measure so low a line. That takes at least "
       + "--seconds {seconds} and --ring {max(2.0 * seconds, 0.1)}.\n"
   }
 
-  measured = Measurement {
-    peaks: sound.peaks(),
-    floor: spectrum.lowest_measurable(sound.size),
-    modes: Modes(line, ring),
-  }
-
   // A mode just above the floor may have been swamped, so the report only speaks for what's higher.
   found = measured.lowest()
-  unclear = min(spectrum.lowest_clear(sound.size), (found else F64.infinity()) / cent)
-  floor = max(measured.floor, measured.modes.highest_below(unclear)).to_fixed(2)
+  unclear = min(spectrum.lowest_clear(measured.sample_count), (found else F64.infinity()) / cent)
+  floor = max(measured.floor(), measured.modes.highest_below(unclear)).to_fixed(2)
   lowest = found else return "No frequency above {floor} Hz stands out.\n"
 
   var rows: List<List<Text>> = [["Hz", "x bare", "note", "dB"]]
@@ -72,9 +74,12 @@ pub fn frequencies(line: Line, ring: RingSeconds, edit sound: Listener, count: I
     + unicode.format_table(rows, [:right, :right, :left, :right, :left])
 }
 
-// A sound's peaks from the lowest to the highest, the lowest frequency that it's long enough to
-// measure, and the modes of the line that made it.
-type Measurement { peaks: List<Peak>, floor: F64, modes: Modes }
+// A sound's peaks from the lowest to the highest, how much of it was measured, and the modes of the
+// line that made it.
+pub type Measurement { peaks: List<Peak>, sample_count: Size, modes: Modes }
+
+// The lowest frequency that the sound is long enough to measure.
+pub fn Measurement.floor(self) -> F64 { spectrum.lowest_measurable(@sample_count) }
 
 // The frequency that a peak stands for, which is the nearest mode's if it's over a cent from any.
 // It stands for none if that mode is too low to measure, or has a peak of its own.
@@ -82,7 +87,7 @@ fn Measurement.tone_of(self, peak: Peak) -> F64? {
   if @modes.has_one_within_a_cent(peak.hertz) { return peak.hertz }
 
   mode = @modes.nearest(peak.hertz)
-  if mode < @floor or @peaks.any(other => is_within_a_cent(other.hertz, mode)) { return none }
+  if mode < @floor() or @peaks.any(other => is_within_a_cent(other.hertz, mode)) { return none }
   mode
 }
 

@@ -9,7 +9,7 @@ fn start_of(take harp: Harp, sample_count: Size, ring: RingSeconds) -> Listener 
 }
 
 fn table_for(line: Line, ring: RingSeconds, take sound: Listener, count: Int) -> Text {
-  frequencies(line, ring, edit sound, count)
+  frequencies(line, measure(line, ring, edit sound), count)
 }
 
 test "notes are named" {

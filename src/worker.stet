@@ -98,10 +98,11 @@ fn work(settings: Settings) {
 }
 
 fn describe(pluck: Pluck, edit sound: Listener, settings: Settings) -> Text {
+  measured = report.measure(pluck.line, settings.ring, edit sound)
   var text = "\n"
   if pluck.newest is some(peg) { text.add(report.clipping(peg)) }
   text.add(report.picture(pluck.line, settings.position))
-  text.add(report.frequencies(pluck.line, settings.ring, edit sound, settings.top))
+  text.add(report.frequencies(pluck.line, measured, settings.top))
   if settings.follow is some(count) {
     text.add(follow.overtones(pluck.line, pluck.newest, settings.ring, count))
   }
