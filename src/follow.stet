@@ -4,7 +4,7 @@ import ./damping { RingSeconds }
 import ./line { Line, Peg }
 import ./modes { Modes }
 import ./overtones { RealString }
-import ./report { note_name, tenths }
+import ./report { Measurement, note_name, tenths }
 
 pub type FollowCount = Int where 1 <= it <= 100
 
@@ -12,35 +12,82 @@ pub type FollowCount = Int where 1 <= it <= 100
 const most_drift_in_cents = 5.0
 
 // `newest` is the peg that was just clipped on, if they're being added one by one.
-pub fn overtones(line: Line, newest: Peg?, ring: RingSeconds, count: FollowCount) -> Text {
+pub fn overtones(
+  line: Line,
+  newest: Peg?,
+  ring: RingSeconds,
+  measured: Measurement?,
+  count: FollowCount,
+) -> Text {
+  // The number after the last row can blur it.
   string = RealString(line, line.pegs)
+  multiples = List.filled_by(count + 1, i => string.multiple(i + 1))
+  frequencies = multiples.map(multiple => multiple * line.bare_pitch())
+
+  row_count = true_count(Modes(line, ring), frequencies[..count])
+  ending = if row_count == count {
+    ""
+  } else {
+    "From number {row_count + 1} on, the sound isn't true to a real line.\n"
+  }
+
+  if row_count == 0 { return ending }
+
   before = newest.map(peg => {
     RealString(line, line.pegs.filter(other => other.position != peg.position))
   })
 
-  var heading: List<Text> = ["#", "Hz", "note", "from bare"]
-  if before is not none { heading.push("this peg") }
-
-  modes = Modes(line, ring)
-  var rows: List<List<Text>> = [heading], ending = ""
-  for number in 1..=count {
-    multiple = string.multiple(number)
-    hertz = multiple * line.bare_pitch()
-    if not modes.is_near(number, hertz, most_drift_in_cents) {
-      ending = "From number {number} on, the sound isn't true to a real line.\n"
-      if number == 1 { return ending }
-      break
-    }
-
+  var rows: List<List<Text>> = [["#", "Hz", "note", "from bare", "dB"]]
+  if before is not none { rows[0].insert(4, "this peg") }
+  for i, loudness in loudnesses(frequencies[..row_count + 1], measured) {
+    (number, hertz) = (i + 1, frequencies[i])
     var row: List<Text> = ["{number}", hertz.to_fixed(2), note_name(hertz)]
-    row.push(shift(F64(number), multiple))
-    if before is some(earlier) { row.push(shift(earlier.multiple(number), multiple)) }
+    row.push(shift(F64(number), multiples[i]))
+    if before is some(earlier) { row.push(shift(earlier.multiple(number), multiples[i])) }
+    row.push("{loudness}")
     rows.push(row)
   }
 
   "The note and its overtones, with their shifts in cents:\n"
-    + unicode.format_table(rows, [:right, :right, :left, :right, :right])
+    + unicode.format_table(rows, [:right, :right, :left, :right, :right, :right])
     + ending
+}
+
+// How many of a real string's frequencies the simulated line bears out, from the lowest up.
+fn true_count(modes: Modes, frequencies: [F64]) -> Size {
+  for i, hertz in frequencies {
+    if not modes.is_near(i + 1, hertz, most_drift_in_cents) { return i }
+  }
+
+  frequencies.size
+}
+
+type Loudness = too_low | blurred | level(F64) | faint
+
+Loudness is Shown {
+  fn text(self) -> Text {
+    match self {
+      :too_low => "too low"
+      :blurred => "blurred"
+      :level(decibels) => tenths(decibels)
+      :faint => "faint"
+    }
+  }
+}
+
+// Says what the sound has of each of these frequencies but the last. They start from the note.
+fn loudnesses(frequencies: [F64], measurement: Measurement?) -> List<Loudness> {
+  count = frequencies.size - 1
+  measured = measurement else return List.filled(count, Loudness.too_low)
+
+  tones = measured.tones_by_number(count)
+  List.filled_by(count, i => {
+    hertz = frequencies[i]
+    if hertz < measured.floor() { return :too_low }
+    if frequencies[i + 1] - hertz < measured.blur() { return :blurred }
+    if i > 0 and hertz - frequencies[i - 1] < measured.blur() { return :blurred }
+    if tones.get(i + 1) is some(tone) { :level(tone.level) } else { :faint }
+  })
 }
 
 fn shift(from: F64, to: F64) -> Text { tenths(1200.0 * (to / from).log2()) }

@@ -205,6 +205,148 @@ fn expect_report(command: Str, report: Str) {
   })
 }
 
+test "--follow says what became of each harmonic" with scenarios {
+  expected = """
+    With no pegs, this line should sound 110.00 Hz (A2).
+
+           v
+    |------------------------------o-----------------------------|
+    The lowest frequency above 2.50 Hz is 71.51 Hz (D2 -46c). The strongest are:
+        Hz  x bare  note       dB
+     71.51   0.650  D2 -46c  -2.4  ############################
+    220.00   2.000  A3        0.0  ##############################
+    250.53   2.278  B3 +25c  -1.1  #############################
+    440.00   4.000  A4       -2.7  ############################
+    The note and its overtones, with their shifts in cents:
+    #      Hz  note     from bare    dB
+    1   71.51  D2 -46c     -745.6  -2.4
+    2  220.00  A3             0.0   0.0
+    3  250.53  B3 +25c     -477.0  -1.1
+    4  440.00  A4             0.0  -2.7
+    """
+  expect_report("1:3 --top 4 --follow 4", expected)
+}
+
+test "one by one, it gives each peg's own shift too" with scenarios {
+  expected = """
+    With no pegs, this line should sound 110.00 Hz (A2).
+
+           v
+    |------------------------------------------------------------|
+    The lowest frequency above 2.50 Hz is 110.00 Hz (A2). The strongest are:
+        Hz  x bare  note   dB
+    110.00   1.000  A2    0.0  ##############################
+    The note and its overtones, with their shifts in cents:
+    #      Hz  note    from bare    dB
+    1  110.00  A2            0.0   0.0
+    2  220.00  A3            0.0  -0.6
+    3  330.00  E4 +2c        0.0  -1.7
+    4  440.00  A4            0.0  -3.3
+
+    Clip on 3 g at 1 m:
+           v
+    |------------------------------o-----------------------------|
+    The lowest frequency above 2.50 Hz is 71.51 Hz (D2 -46c). The strongest are:
+        Hz  x bare  note   dB
+    220.00   2.000  A3    0.0  ##############################
+    The note and its overtones, with their shifts in cents:
+    #      Hz  note     from bare  this peg    dB
+    1   71.51  D2 -46c     -745.6    -745.6  -2.4
+    2  220.00  A3             0.0       0.0   0.0
+    3  250.53  B3 +25c     -477.0    -477.0  -1.1
+    4  440.00  A4             0.0       0.0  -2.7
+
+    Clip on 1.5 g at 0.4 m:
+           v
+    |------------o-----------------o-----------------------------|
+    The lowest frequency above 2.50 Hz is 68.93 Hz (C#2 -9c). The strongest are:
+        Hz  x bare  note      dB
+    583.30   5.303  D5 -12c  0.0  ##############################
+    The note and its overtones, with their shifts in cents:
+    #      Hz  note      from bare  this peg     dB
+    1   68.93  C#2 -9c      -809.1     -63.5   -7.6
+    2  157.20  D#3 +18c     -581.9    -581.9   -4.1
+    3  237.08  A#3 +29c     -572.5     -95.5  -39.6
+    4  405.87  G#4 -40c     -139.8    -139.8  -21.8
+    """
+  expect_report("--one-by-one --top 1 --follow 4 1 0.4:1.5", expected)
+}
+
+test "an overtone that the pluck leaves silent is faint" with scenarios {
+  expected = """
+    With no pegs, this line should sound 110.00 Hz (A2).
+
+                                   v
+    |------------------------------------------------------------|
+    The lowest frequency above 2.50 Hz is 110.00 Hz (A2). The strongest are:
+        Hz  x bare  note       dB
+    110.00   1.000  A2        0.0  ##############################
+    330.00   3.000  E4 +2c  -10.1  ########################
+    The note and its overtones, with their shifts in cents:
+    #      Hz  note    from bare     dB
+    1  110.00  A2            0.0    0.0
+    2  220.00  A3            0.0  faint
+    3  330.00  E4 +2c        0.0  -10.1
+    4  440.00  A4            0.0  faint
+    """
+  expect_report("-p 1 --top 2 --follow 4", expected)
+}
+
+test "an overtone can be too low, or blurred by one that's beyond the count" with scenarios {
+  expected = """
+    With no pegs, this line should sound 5.00 Hz (below hearing).
+
+                 v
+    |------------------o-----------------------o-----------------|
+    The lowest frequency above 3.20 Hz is 12.98 Hz (below hearing). The strongest are:
+       Hz  x bare  note        dB
+    16.92   3.384  C#0 -41c   0.0  ##############################
+    33.46   6.692  C1 +39c   -5.5  ###########################
+    The note and its overtones, with their shifts in cents:
+    #     Hz  note           from bare       dB
+    1   1.96  below hearing    -1625.2  too low
+    2   3.20  below hearing    -1973.2  blurred
+    3  12.98  below hearing     -250.8    -41.0
+    4  16.92  C#0 -41c          -289.9  blurred
+    5  16.96  C#0 -37c          -672.0  blurred
+    6  25.26  G#0 -47c          -297.5    faint
+    7  33.46  C1 +39c            -78.1  blurred
+    """
+  expect_report("-l 10 -t 100 -d 10 -p 2 --top 2 --follow 7 3:200 7:180", expected)
+}
+
+test "a sound that's too short to measure still has its overtones followed" with scenarios {
+  expected = """
+    With no pegs, this line should sound 110.00 Hz (A2).
+
+           v
+    |---------------o--------------------------------------------|
+    The sound is too short to measure so low a line. That takes at least --seconds 0.08 and --ring 0.16.
+    The note and its overtones, with their shifts in cents:
+    #      Hz  note     from bare       dB
+    1   80.65  E2 -37c     -537.2  too low
+    2  165.01  E3 +2c      -498.0  too low
+    """
+  expect_report("-s 0.05 --follow 2 0.5:3", expected)
+}
+
+test "the table ends where the sound isn't true" with scenarios {
+  expected = """
+    With no pegs, this line should sound 5000.00 Hz (D#8 +8c).
+
+           v
+    |------------------------------------------------------------|
+    The lowest frequency above 2.50 Hz is 5000.00 Hz (D#8 +8c). The strongest are:
+         Hz  x bare  note      dB
+    5000.00   1.000  D#8 +8c  0.0  ##############################
+    The note and its overtones, with their shifts in cents:
+    #       Hz  note     from bare   dB
+    1  5000.00  D#8 +8c        0.0  0.0
+    From number 2 on, the sound isn't true to a real line.
+    """
+  expect_report("-l 0.044 --top 1 --follow 3", expected)
+}
+
 test "if even the note isn't true, there's only the sentence that says so" with scenarios {
   expected = """
     With no pegs, this line should sound 4400.00 Hz (C#8 -14c).

@@ -81,8 +81,12 @@ pub fn Modes.is_near(self, number: Int, hertz: F64, cents: F64) -> Bool {
 // Zero counts as a mode here and in `nearest`, since the sound can have a steady pull that fades.
 pub fn Modes.highest_below(self, hertz: F64) -> F64 { @hertz_with(@half_waves(hertz).floor()) }
 
-pub fn Modes.nearest(self, hertz: F64) -> F64 {
-  count = @half_waves(hertz).floor()
-  (below, above) = (@hertz_with(count), @hertz_with(count + 1.0))
-  if hertz - below <= above - hertz { below } else { above }
+pub data Mode { number: Int, hertz: F64 }
+
+pub fn Modes.mode(self, number: Int) -> Mode { Mode { number, hertz: @hertz_with(F64(number)) } }
+
+pub fn Modes.nearest(self, hertz: F64) -> Mode {
+  count = @half_waves(hertz).floor().to_int() else panic("a line has a finite number of modes")
+  (below, above) = (@mode(count), @mode(count + 1))
+  if hertz - below.hertz <= above.hertz - hertz { below } else { above }
 }

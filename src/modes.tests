@@ -30,13 +30,13 @@ test "a high line's peaks are at its modes, right up to half the sample rate" {
   expect peaks.any(peak => peak.hertz > 23_990.0)
   for peak in peaks {
     expect modes.has_one_within_a_cent(peak.hertz)
-    expect is_within_a_cent(peak.hertz, modes.nearest(peak.hertz))
+    expect is_within_a_cent(peak.hertz, modes.nearest(peak.hertz).hertz)
   }
 }
 
 test "between two modes, the nearer is chosen" {
   modes = Modes(Line(2_000_000, 484.0, 2.5), 4.0)
-  expect [54.0, 56.0, 164.0, 166.0].map(hertz => modes.nearest(hertz).round_to(2))
+  expect [54.0, 56.0, 164.0, 166.0].map(hertz => modes.nearest(hertz).hertz.round_to(2))
     == [0.0, 110.0, 110.0, 220.0]
   expect modes.has_one_within_a_cent(each(109.94, 110.06))
   expect not modes.has_one_within_a_cent(each(109.93, 110.07))

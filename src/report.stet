@@ -81,12 +81,15 @@ pub type Measurement { peaks: List<Peak>, sample_count: Size, modes: Modes }
 // The lowest frequency that the sound is long enough to measure.
 pub fn Measurement.floor(self) -> F64 { spectrum.lowest_measurable(@sample_count) }
 
+// Frequencies that are closer than this blur together.
+pub fn Measurement.blur(self) -> F64 { spectrum.smallest_clear_gap(@sample_count) }
+
 // The frequency that a peak stands for, which is the nearest mode's if it's over a cent from any.
 // It stands for none if that mode is too low to measure, or has a peak of its own.
 fn Measurement.tone_of(self, peak: Peak) -> F64? {
   if @modes.has_one_within_a_cent(peak.hertz) { return peak.hertz }
 
-  mode = @modes.nearest(peak.hertz)
+  mode = @modes.nearest(peak.hertz).hertz
   if mode < @floor() or @peaks.any(other => is_within_a_cent(other.hertz, mode)) { return none }
   mode
 }
@@ -99,11 +102,13 @@ fn Measurement.lowest(self) -> F64? {
   none
 }
 
-// Up to `count` tones from the lowest to the highest, with levels relative to the strongest.
-fn Measurement.strongest(self, count: Int) -> List<Peak> {
+// Up to `count` tones from the lowest to the highest, with levels relative to the strongest. Apart
+// from that one, peaks above `highest` are passed over.
+fn Measurement.strongest(self, count: Int, highest: F64 = F64.infinity()) -> List<Peak> {
   var tones = List<Peak>()
   for peak in @peaks.sorted_by(each => -each.level) {
     if tones.size == count { break }
+    if peak.hertz > highest and not tones.is_empty() { continue }
     if @tone_of(peak) is some(hertz) and not tones.any(tone => tone.hertz == hertz) {
       tones.push(Peak { hertz, level: peak.level })
     }
@@ -112,6 +117,19 @@ fn Measurement.strongest(self, count: Int) -> List<Peak> {
   tones
     .map(tone => Peak { ..tone, level: tone.level - tones[0].level })
     .sorted_by(tone => tone.hertz)
+}
+
+// The tone that a table with no limit would have for each mode up to number `last`, if it has one.
+// A tone only counts for its nearest mode, since a silent one can also be within a cent of it.
+pub fn Measurement.tones_by_number(self, last: Int) -> Map<Int, Peak> {
+  var found = Map<Int, Peak>()
+  for tone in @strongest(@peaks.size, highest: @modes.mode(last + 1).hertz) {
+    mode = @modes.nearest(tone.hertz)
+    edit best = found.get_or_insert(mode.number, tone)
+    if (tone.hertz - mode.hertz).abs() < (best.hertz - mode.hertz).abs() { best = tone }
+  }
+
+  found
 }
 
 fn with_note(hertz: F64) -> Text { "{hertz.to_fixed(2)} Hz ({note_name(hertz)})" }

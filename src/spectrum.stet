@@ -22,6 +22,11 @@ pub fn lowest_measurable(sample_count: Size) -> F64 {
   F64(fewest_cycles * sample_rate) / F64(sample_count)
 }
 
+// Two tones that are closer than this blur together in so many samples.
+pub fn smallest_clear_gap(sample_count: Size) -> F64 {
+  F64(spread_cycles * sample_rate) / F64(sample_count)
+}
+
 // A tone under this frequency can blur into one that's too low to measure, and be left out with it.
 pub fn lowest_clear(sample_count: Size) -> F64 {
   F64((fewest_cycles + spread_cycles) * sample_rate) / F64(sample_count)

@@ -104,7 +104,7 @@ fn describe(pluck: Pluck, edit sound: Listener, settings: Settings) -> Text {
   text.add(report.picture(pluck.line, settings.position))
   text.add(report.frequencies(pluck.line, measured, settings.top))
   if settings.follow is some(count) {
-    text.add(follow.overtones(pluck.line, pluck.newest, settings.ring, count))
+    text.add(follow.overtones(pluck.line, pluck.newest, settings.ring, measured, count))
   }
 
   text
