@@ -1,14 +1,23 @@
+import sim
+import ./drawn
+import ./harp
+import ./line { Micrometers, sample_rate }
+import ./theory { ideal }
+import ./spectrum
+
 fn usual_line(pegs: [Peg]) -> Line {
   var line = Line(2_000_000, 484.0, 2.5)
   for peg in pegs { line.clip(peg) }
   line
 }
 
-// The cells of a table's rows, which are two spaces or more apart.
+// A table's cells are two spaces or more apart.
+fn cells_in(row: Str) -> List<Text> {
+  row.split_text("  ").map(cell => "{cell.trim()}").filter(cell => cell != "")
+}
+
 fn rows_in(text: Str) -> List<List<Text>> {
-  text.lines()
-    .map(each => each.split_text("  ").map(cell => "{cell.trim()}").filter(cell => cell != ""))
-    .filter(cells => cells[0].to_int() is not none)
+  text.lines().map(each => cells_in(each)).filter(cells => cells[0].to_int() is not none)
 }
 
 test "the newest peg's shifts are from the line that has all the others" {
@@ -53,4 +62,120 @@ test "a note that's a tiny fraction of a hertz is still true" {
   var line = Line(15_000_000, 0.01, 0.01)
   for i in 1..=12 { line.clip(Peg { position: 1_100_000 * i, weight: 1e6 }) }
   expect rows_in(overtones(line, none, 4.0, none, 12)).map(row => row[1]) == List.filled(12, "0.00")
+}
+
+fn measure_pluck(line: Line, position: Micrometers, ring: RingSeconds, size: Size) -> Measurement? {
+  var sound = report.listener(size, ring)
+  report.listen(edit sound, harp.pluck(line, position, ring))
+  report.measure(line, ring, edit sound)
+}
+
+fn last_cells(text: Str) -> List<Text> { rows_in(text).map(row => row[row.size - 1]) }
+
+// The tonne keeps the pluck from the right stretch, whose fourth harmonic is number 8. The left
+// one's is number 9, and 1.4 Hz higher.
+test "a silent overtone doesn't get the level of one that's under a cent away" {
+  var line = Line(500_000, 484.0, 2.5)
+  line.clip(Peg { position: 249_950, weight: 1e6 })
+  text = overtones(line, none, 1000.0, measure_pluck(line, 20_000, 1000.0, 192_000), 9)
+  expect rows_in(text)[7..].map(row => row[1]) == ["3519.30", "3520.70"]
+  expect last_cells(text)[7] == "faint" and last_cells(text)[8].to_float() is not none
+}
+
+test "if nothing stands out, what could be measured is faint" {
+  line = usual_line([Peg { position: 1_000_000, weight: 50.0 }])
+  var silence = spectrum.Listener.of(List.filled(4800, 0.0))
+  expect last_cells(overtones(line, none, 4.0, report.measure(line, 4.0, edit silence), 3))
+    == ["too low", "blurred", "blurred"]
+
+  bare = usual_line([])
+  silence = spectrum.Listener.of(List.filled(4800, 0.0))
+  expect last_cells(overtones(bare, none, 4.0, report.measure(bare, 4.0, edit silence), 2))
+    == ["faint", "faint"]
+}
+
+// Enough samples to measure the line, but so few that heavy pegs crowd its modes.
+fn drawn_size(line: Line) -> Size {
+  seconds = min(drawn.between(8.1, 40.0) / line.bare_pitch(), 10.0)
+  (seconds * F64(sample_rate)).ceil().to_int(0, 1 << 19) else panic("it's ten seconds at most")
+}
+
+type Dozen = Int where 0 <= it <= 12
+
+// This works from the ticket's words, with the slow theory and the whole table of the strongest.
+test "on any line, each row has the real string's frequency, and the first dB that applies" (
+  peg_count: Dozen,
+  count: FollowCount,
+) {
+  set_time_limit(120s)
+
+  bare = drawn.bare_line()
+  weight = drawn.weight_of(bare)
+  line = drawn.with_pegs(bare, peg_count, min(weight / 1000.0, 1e6), min(100.0 * weight, 1e6))
+  size = drawn_size(line)
+  seconds = F64(size) / F64(sample_rate)
+  ring = drawn.ring(2.0 * seconds)
+  measured = measure_pluck(line, drawn.position(line), ring, size)
+  strongest = report.frequencies(line, measured, 1_000_000)
+    .lines()
+    .map(each => cells_in(each))
+    .filter(cells => cells[0].to_float() is not none)
+
+  real = List.filled_by(count + 1, i => ideal(line).mode(i + 1))
+  modes = Modes(line, ring)
+  simulated = List.filled_by(count + 2, number => modes.mode(number).hertz)
+  rows = rows_in(overtones(line, none, ring, measured, count))
+  for i, row in rows {
+    hertz = real[i]
+    expect row[0] == "{i + 1}" and (figure(row[1]) - hertz).abs() < 0.005_001
+    expect (figure(row[3]) - cents(F64(i + 1) * line.bare_pitch(), hertz)).abs() < 0.051
+
+    own = simulated[i + 1]
+    (low, high) = ((simulated[i] + own) / 2.0, (own + simulated[i + 2]) / 2.0)
+    listed = strongest.filter(cells => low < figure(cells[0]) <= high)
+    expect row[4]
+      == if hertz * seconds < 5.0 {
+        "too low"
+      } else if real.count(other => (other - hertz).abs() * seconds < 4.0) > 1 {
+        "blurred"
+      } else {
+        listed.min_by(cells => (figure(cells[0]) - own).abs())?.get(3) else "faint"
+      }
+  }
+
+  // The simulated modes are only found to a hundred-thousandth of a hertz.
+  for i in 0..min(rows.size + 1, count) {
+    drift = cents(real[i], simulated[i + 1]).abs()
+    expect (drift <= 5.0) == (i < rows.size) or (drift - 5.0).abs() < 0.02 / real[i]
+  }
+}
+
+fn figure(cell: Str) -> F64 { cell.to_float() else panic("{cell} isn't a number") }
+
+fn cents(from: F64, to: F64) -> F64 { 1200.0 * (to / from).ln() / F64(2).ln() }
+
+type Pairs = Int where 0 <= it <= 6
+
+// The even numbers of a symmetrical line don't move its middle, so a pluck there can't sound them.
+test "on any symmetrical line that's plucked in the middle, no even number has a level" (
+  pairs: Pairs,
+) {
+  set_time_limit(120s)
+
+  var line = drawn.bare_line()
+  while line.length % 2 != 0 { line = drawn.bare_line() }
+
+  (middle, weight) = (line.length / 2, drawn.weight_of(line))
+  for _ in 0..pairs {
+    position = Sim.below(middle)
+    grams = drawn.between(min(weight / 1000.0, 1e6), min(100.0 * weight, 1e6))
+    if middle - position < line.smallest_gap { continue }
+    line.clip(Peg { position, weight: grams }) catch _ { continue }
+    line.clip(Peg { position: line.length - position, weight: grams })
+  }
+
+  size = drawn_size(line)
+  ring = drawn.ring(2.0 * F64(size) / F64(sample_rate))
+  cells = last_cells(overtones(line, none, ring, measure_pluck(line, middle, ring, size), 100))
+  for i in 1..cells.size by 2 { expect cells[i].to_float() is none }
 }
