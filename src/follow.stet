@@ -55,7 +55,13 @@ pub fn overtones(
 
 // How many of a real string's frequencies the simulated line bears out, from the lowest up.
 fn true_count(modes: Modes, frequencies: [F64]) -> Size {
+  claim result <= frequencies.size
+  claim every i in 0..result { modes.is_near(i + 1, frequencies[i], 5.0) }
+  claim result == frequencies.size or not modes.is_near(result + 1, frequencies[result], 5.0)
+
   for i, hertz in frequencies {
+    invariant every done in 0..i { modes.is_near(done + 1, frequencies[done], 5.0) }
+
     if not modes.is_near(i + 1, hertz, most_drift_in_cents) { return i }
   }
 
@@ -77,6 +83,19 @@ Loudness is Shown {
 
 // Says what the sound has of each of these frequencies but the last. They start from the note.
 fn loudnesses(frequencies: [F64], measurement: Measurement?) -> List<Loudness> {
+  require frequencies.size >= 1
+
+  // A row only has a level if a tone with that level was measured nearest to its own mode.
+  claim result.size == frequencies.size - 1
+  claim every i, loudness in result {
+    if loudness is :level(decibels) {
+      measurement is some(measured)
+        and measured.tones_by_number(result.size).get(i + 1) is some(tone)
+        and identical(tone.level, decibels)
+        and measured.is_nearest(i + 1, tone)
+    }
+  }
+
   count = frequencies.size - 1
   measured = measurement else return List.filled(count, Loudness.too_low)
 

@@ -119,11 +119,20 @@ fn Measurement.strongest(self, count: Int, highest: F64 = F64.infinity()) -> Lis
     .sorted_by(tone => tone.hertz)
 }
 
+// Of all the simulated line's modes, the one with this number is the nearest to the tone.
+pub spec fn Measurement.is_nearest(self, number: Int, tone: Peak) -> Bool {
+  @modes.nearest(tone.hertz).number == number
+}
+
 // The tone that a table with no limit would have for each mode up to number `last`, if it has one.
 // A tone only counts for its nearest mode, since a silent one can also be within a cent of it.
 pub fn Measurement.tones_by_number(self, last: Int) -> Map<Int, Peak> {
+  claim every number, tone in result { @is_nearest(number, tone) }
+
   var found = Map<Int, Peak>()
   for tone in @strongest(@peaks.size, highest: @modes.mode(last + 1).hertz) {
+    invariant every number, kept in found { @is_nearest(number, kept) }
+
     mode = @modes.nearest(tone.hertz)
     edit best = found.get_or_insert(mode.number, tone)
     if (tone.hertz - mode.hertz).abs() < (best.hertz - mode.hertz).abs() { best = tone }
