@@ -63,6 +63,14 @@ for meters, ring in [(2, 30), (220, 30), (2, 0.1)]:
     assert loudest(samples) == 29_163
     assert loudest(samples[55 * RATE:]) <= 1, "the pluck didn't die away"
 
+# A pluck right by the post of the longest line has thousands of peaks, and all 100 rows are true.
+for meters in [2, 220]:
+    pegs = [round(meters * (i + 0.9) / 13, 3) for i in range(12)]
+    for options in [("-s", 60), ("-s", 4.7, "--one-by-one")]:
+        samples, spent = play("-l", meters, "-r", 60, "-p", 0.001, "--follow", 100, *options, *pegs)
+        assert len(samples) >= 60 * RATE
+        assert spent < 2, f"following a minute on {meters} m took {spent} s"
+
 # More than one block of sound, and as many pegs as the longest line holds.
 samples, _ = play("-r", 100, "-s", 200, 0.7)
 assert len(samples) == 200 * RATE and loudest(samples) == 29_163

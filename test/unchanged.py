@@ -1,7 +1,9 @@
 # Checks that the built program still saves and prints just what it did. Each digest covers the
-# report and every byte of the sound, which is the same as before the program was tuned.
+# report and every byte of the sound, which is the same as before the program was tuned. With
+# --follow, it has to be the same apart from what that adds.
 import hashlib
 import os
+import re
 import subprocess
 
 
@@ -26,10 +28,30 @@ CASES = [
     ("c801419cca2a8468", f"--one-by-one {pegs(40, 0.045)}"),
 ]
 
+# What --follow adds runs to the end of a pluck's report.
+FOLLOWED = re.compile(rb"^(The note and its overtones|From number).*\n(.+\n)*", re.MULTILINE)
+
+
+def run(arguments, cores):
+    command = [os.environ["PROGRAM"], *arguments.split()]
+    return subprocess.check_output(command, env={**os.environ, "STET_CORES": cores})
+
+
+def digest(report):
+    with open("harp.wav", "rb") as file:
+        return hashlib.sha256(report + file.read()).hexdigest()
+
+
 for expected, arguments in CASES:
+    followed = set()
     for cores in ["1", "4"]:
-        command = [os.environ["PROGRAM"], *arguments.split()]
-        report = subprocess.check_output(command, env={**os.environ, "STET_CORES": cores})
-        with open("harp.wav", "rb") as file:
-            digest = hashlib.sha256(report + file.read()).hexdigest()
-        assert digest.startswith(expected), f"harp {arguments} has changed, with {cores} cores"
+        changed = f"harp {arguments} has changed, with {cores} cores"
+        assert digest(run(arguments, cores)).startswith(expected), changed
+
+        report = run(f"{arguments} --follow 100", cores)
+        rest, table_count = FOLLOWED.subn(b"", report)
+        assert digest(rest).startswith(expected), f"{changed} and --follow"
+        assert table_count == report.count(b"Clip on") + 1
+        followed.add(report)
+
+    assert len(followed) == 1, f"harp {arguments} --follow 100 depends on the number of cores"
