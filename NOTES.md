@@ -1,7 +1,7 @@
 # Notes
 
 ## Open questions
-None.
+- Should a level go by number when two overtones change places in the simulation? It does, since the ticket knows an overtone only by its number. With `-l 0.5 -p 0.075 --follow 12 0.275:17.101 0.15:79.302 0.3:3.735`, a real string would sound number 11 and not 12, which is 3.5 Hz higher. The simulation plays that vibration three cents sharp, which makes it its number 12, so row 12 has the level and row 11 is `faint`. The alternative is to call both `blurred`.
 
 ## What must always hold
 1. A bare line sounds the pitch that its length, tension and weight predict, to within a cent.
