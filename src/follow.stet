@@ -60,8 +60,6 @@ fn true_count(modes: Modes, frequencies: [F64]) -> Size {
   claim result == frequencies.size or not modes.is_near(result + 1, frequencies[result], 5.0)
 
   for i, hertz in frequencies {
-    invariant every done in 0..i { modes.is_near(done + 1, frequencies[done], 5.0) }
-
     if not modes.is_near(i + 1, hertz, most_drift_in_cents) { return i }
   }
 

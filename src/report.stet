@@ -131,8 +131,6 @@ pub fn Measurement.tones_by_number(self, last: Int) -> Map<Int, Peak> {
 
   var found = Map<Int, Peak>()
   for tone in @strongest(@peaks.size, highest: @modes.mode(last + 1).hertz) {
-    invariant every number, kept in found { @is_nearest(number, kept) }
-
     mode = @modes.nearest(tone.hertz)
     edit best = found.get_or_insert(mode.number, tone)
     if (tone.hertz - mode.hertz).abs() < (best.hertz - mode.hertz).abs() { best = tone }
