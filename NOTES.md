@@ -1,7 +1,7 @@
 # Notes
 
 ## Open questions
-- Should a level go by number when two overtones change places in the simulation? It does, since the ticket knows an overtone only by its number. With `-l 0.5 -p 0.075 --follow 12 0.275:17.101 0.15:79.302 0.3:3.735`, a real string would sound number 11 and not 12, which is 3.5 Hz higher. The simulation plays that vibration three cents sharp, which makes it its number 12, so row 12 has the level and row 11 is `faint`. The alternative is to call both `blurred`.
+None.
 
 ## What must always hold
 1. A bare line sounds the pitch that its length, tension and weight predict, to within a cent.
@@ -15,6 +15,8 @@
 9. `--follow` skips no overtone, and counts none twice. A peg never raises a number's frequency, nor takes it below where the number before it was.
 10. A row of `--follow` only has a level if that overtone is really in the sound.
 11. The saved sound and the rest of the report are exactly the same with and without `--follow`.
+12. Whenever the report says that the line is tuned, number 1 with all the pegs on is within a hundredth of a cent of that note.
+13. Giving the printed tension to `--tension`, in place of `--note`, gives exactly the same sound and the rest of the report.
 
 ## Other rules
 - Distances are rounded to the micrometer, and the smallest gap is rounded up to a whole millimeter.
@@ -30,4 +32,9 @@
 - Number n is the nth lowest frequency of a real string with those weights on it, even if it's silent, below hearing or almost equal to the next. Shifts come from the unrounded frequencies, and never read -0.0.
 - A row's `dB` is the first of these that applies: `too low` for under five cycles in the measured part, or a sound that's too short to measure; `blurred` if another number, even one beyond the count, is under four cycles away; its level in the table of the strongest, if `--top` had no limit; and `faint`.
 - A row of the table of the strongest belongs to just one number, that of the simulated line's nearest mode. If a number has several, the nearest gives its level.
+- A level goes by number, even where two overtones change places in the simulation, so each then has the other's. That's a stated limit. With `-l 0.5 -p 0.075 --follow 12 0.275:17.101 0.15:79.302 0.3:3.735`, a real string would sound number 11, but row 12 has the level and row 11 is `faint`.
 - The table ends before the first number whose mode in the simulated line is over five cents from the real string's, and a sentence says so. Each pluck's table ends for itself, and a later one still has every shift.
+- `--note` takes a capital from A to G, an optional `#` or `b`, and an octave from 0 to 8. A sharp or flat is a semitone from its letter in that octave, so `Cb4` is B3 and `B#3` is C4.
+- It sets one tension for every pluck, which puts number 1 on the note with all the pegs on. That's rounded to six significant figures, with a half going up, and is refused if it's then outside `--tension`'s range.
+- `--note` with `--tension` is refused by a message that names both, even if that tension is out of range or isn't a number.
+- With `--note`, a peg that's past the end of the line is refused first, since there's then no tension to work out. The bare pitch and the gaps are judged at the tuned tension, just as if `--tension` had given it.
