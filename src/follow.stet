@@ -20,7 +20,7 @@ pub fn overtones(
   count: FollowCount,
 ) -> Text {
   // The number after the last row can blur it.
-  string = RealString(line, line.pegs)
+  string = RealString(line.length, line.density, line.pegs)
   multiples = List.filled_by(count + 1, i => string.multiple(i + 1))
   frequencies = multiples.map(multiple => multiple * line.bare_pitch())
 
@@ -34,7 +34,8 @@ pub fn overtones(
   if row_count == 0 { return ending }
 
   before = newest.map(peg => {
-    RealString(line, line.pegs.filter(other => other.position != peg.position))
+    others = line.pegs.filter(other => other.position != peg.position)
+    RealString(line.length, line.density, others)
   })
 
   var rows: List<List<Text>> = [["#", "Hz", "note", "from bare", "dB"]]

@@ -11,7 +11,7 @@ const shortest_stretch_in_samples = 2.0
 
 // A decimal tension or density is rarely exact in binary, so what's worked out from them can be a
 // hair past a limit that it's really at. This share is allowed for that.
-const rounding = 1e-13
+pub const rounding = 1e-13
 
 // Distances are whole numbers, so that a peg at exactly the smallest gap isn't left to rounding.
 pub type Micrometers = Int where 0 <= it <= 1_000_000_000

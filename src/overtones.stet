@@ -1,6 +1,6 @@
 // Works out the frequencies at which a real string, with no stiffness, would ring.
 import math { pi }
-import ./line { Line, Peg, meters }
+import ./line { GramsPerMeter, Micrometers, Peg, meters }
 import ./modes { phase_past_peg }
 
 // Distances are shares of the line's length, and weights are multiples of the line's own.
@@ -8,12 +8,12 @@ pub type RealString { loads: List<Load> }
 
 data Load { place: F64, weight: F64 }
 
-// A string like this line, with just these of its pegs on it, from left to right.
-pub fn RealString.new(line: Line, pegs: [Peg]) -> RealString {
-  line_weight = line.density * meters(line.length)
+// The pegs go from left to right. No tension is needed, since it scales every frequency alike.
+pub fn RealString.new(length: Micrometers, density: GramsPerMeter, pegs: [Peg]) -> RealString {
+  line_weight = density * meters(length)
   RealString {
     loads: pegs.map(peg => Load {
-      place: F64(peg.position) / F64(line.length),
+      place: F64(peg.position) / F64(length),
       weight: peg.weight / line_weight,
     }),
   }

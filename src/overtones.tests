@@ -1,8 +1,9 @@
 import sim
 import ./drawn
+import ./line { Line }
 
 fn multiples(line: Line, count: Size) -> List<F64> {
-  string = RealString(line, line.pegs)
+  string = RealString(line.length, line.density, line.pegs)
   List.filled_by(count, i => string.multiple(i + 1))
 }
 
@@ -72,7 +73,7 @@ test "on any line, a peg never raises a number, nor takes it below where the one
 
   var others = copy line.pegs
   others.remove(Sim.below(others.size))
-  before = RealString(line, others)
+  before = RealString(line.length, line.density, others)
   var lower = 0.0
   for i, after in multiples(line, 100) {
     upper = before.multiple(i + 1)
