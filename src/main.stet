@@ -6,8 +6,10 @@ import system
 import ./damping { RingSeconds }
 import ./follow { FollowCount }
 import ./line { GramsPerMeter, Line, Meters, Newtons, Peg, meters, micrometers, sample_rate }
+import ./note { Note }
 import ./report
 import ./session { Session }
+import ./tuning
 import ./wav
 import ./worker { Settings }
 
@@ -15,11 +17,14 @@ import ./worker { Settings }
 type Seconds = F64 where 0.01 <= it <= 44_000.0, "must be from 0.01 to 44,000"
 type Count = Int where 1 <= it
 
+const usual_tension = 484.0
+
 // Plucks a washing line with pegs on it, saves the sound and lists its strongest frequencies.
 data Options {
   pegs: List<Peg>,               // METERS from the left post, or METERS:GRAMS if it isn't 3 g
   length: Meters = 2.0,          // the distance between the posts
-  tension: Newtons = 484.0,      // how hard the line is pulled
+  tension: Newtons?,             // how hard the line is pulled (484 by default)
+  note: Note?,                   // set the tension to sound this with the pegs on, as in A2 or Bb1
   density: GramsPerMeter = 2.5,  // what a meter of the line weighs
   pluck: Meters?,                // where to pluck it, by default a tenth of the way along
   ring: RingSeconds = 4.0,       // how long the line's energy takes to fall by 60 dB
@@ -34,6 +39,7 @@ Options is cli.Cli {
   pegs as "PEG",
   length as "-l --length METERS",
   tension as "-t --tension NEWTONS",
+  note as "--note NOTE",
   density as "-d --density GRAMS",
   pluck as "-p --pluck METERS",
   ring as "-r --ring SECONDS",
@@ -43,7 +49,7 @@ Options is cli.Cli {
   out as "-o --out FILE"
 }
 
-type Mistake = pluck_off_the_line(length: Int) | too_long
+type Mistake = pluck_off_the_line(length: Int) | too_long | note_with_tension
 
 Mistake is Shown {
   fn text(self) -> Text {
@@ -51,13 +57,20 @@ Mistake is Shown {
       :pluck_off_the_line(length) =>
         "--pluck must be between the posts, which are at 0 and {meters(length)} m"
       :too_long => "the sound would be longer than the 12 hours that a WAV file can hold"
+      :note_with_tension => "--note sets the tension, so it can't be given with --tension"
     }
   }
 }
 
+fn Options.chosen_tension(self) -> Newtons {
+  note = @note else return @tension else usual_tension
+  if @tension is not none { fail Mistake.note_with_tension }
+  tuning.tension_for(note, micrometers(@length), @density, @pegs)
+}
+
 // Saves the sound, and returns the report.
 fn run(options: Options, out: Path) -> Text {
-  bare = Line(micrometers(options.length), options.tension, options.density)
+  bare = Line(micrometers(options.length), options.chosen_tension(), options.density)
   position = if options.pluck is some(distance) { micrometers(distance) } else { bare.length / 10 }
   if not (0 < position < bare.length) { fail Mistake.pluck_off_the_line(bare.length) }
 
@@ -74,7 +87,8 @@ fn run(options: Options, out: Path) -> Text {
     follow: options.follow,
   }
 
-  report.prediction(bare) + worker.play_all(plan, settings, out)
+  heading = if options.note is some(note) { report.tuning(note, bare) } else { "" }
+  heading + report.prediction(bare) + worker.play_all(plan, settings, out)
 }
 
 fn main() -> u8 {

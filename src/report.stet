@@ -4,6 +4,7 @@ import ./damping { RingSeconds }
 import ./harp { Harp }
 import ./line { Line, Micrometers, Peg, meters, sample_rate }
 import ./modes { Modes, cent, is_within_a_cent }
+import ./note { Note }
 import ./spectrum { Listener, Peak, faintest_level }
 
 // With fewer periods than this, neighboring harmonics blur into peaks that aren't really there.
@@ -25,6 +26,10 @@ pub fn listen(edit sound: Listener, take harp: Harp) {
     harp.play(edit block)
     sound.hear(block)
   }
+}
+
+pub fn tuning(note: Note, line: Line) -> Text {
+  "Tuned to {note} with a tension of {line.tension.without_exponent()} N.\n"
 }
 
 pub fn prediction(line: Line) -> Text {
