@@ -91,13 +91,30 @@ fn run(options: Options, out: Path) -> Text {
   heading + report.prediction(bare) + worker.play_all(plan, settings, out)
 }
 
+// A bad tension stops the options being read, but --note is to be refused with any tension at all.
+// An option's value can't look like an option, so this word can only be --note itself.
+fn is_note_given() -> Bool {
+  for word in Env.args() {
+    if word == "--" { break }
+    if word.cut('=').0 == "--note" { return true }
+  }
+
+  false
+}
+
+fn refuse(message: Str) -> u8 { io.report(2, "harp: {system.unquoted_line(message)}") }
+
 fn main() -> u8 {
-  options = cli.read<Options>("harp") catch e { return cli.report(e) }
+  options = cli.read<Options>("harp") catch e {
+    if e.name == "--tension" and is_note_given() { return refuse("{Mistake.note_with_tension}") }
+    return cli.report(e)
+  }
+
   out: Path = if options.out is some(file) { file.path() } else { "harp.wav" }
   text = run(options, out) catch e {
     return match e {
       io.Error(reason) => io.report(1, "harp: {reason}")
-      else => io.report(2, "harp: {system.unquoted_line("{e}")}")
+      else => refuse("{e}")
     }
   }
 

@@ -484,6 +484,34 @@ test "--note is refused with --tension, even the usual one" with scenarios {
   with_tool(() => expect_refusal(each("--note A2 --tension 484", "-t 100 --note A2"), clash))
 }
 
+test "--note is refused with --tension, even a bad one" with scenarios {
+  with_tool(() => {
+    for tension in ["--tension 0", "--tension=2e6", "-t -5", "-t0", "-t nan", "-t tight", "-t"] {
+      expect_refusal("--note A2 {tension}", clash)
+      expect_refusal("{tension} --note=A2", clash)
+    }
+  })
+}
+
+test "without --note, a bad tension is refused for what's wrong with it" with scenarios {
+  with_tool(() => {
+    for command in ["-t 0", "-t 0 --out=--note"] {
+      expect_refusal(command, "--tension: must be from 0.01 to 1,000,000 (see --help)")
+    }
+
+    // After two dashes, --note is only a bad peg.
+    expect_refusal(
+      "-t 0 -- --note",
+      "PEG must be METERS or METERS:GRAMS, as in 0.5:3, up to 1000:1000000 (see --help)",
+    )
+    expect_refusal(
+      "-t -- --note",
+      "--tension needs a value after it, "
+        + "and a value that starts with a dash has to be joined to it (see --help)",
+    )
+  })
+}
+
 test "a note that's out of reach is refused, with its tension as a plain decimal" with scenarios {
   with_tool(() => {
     (note, options, tension) = each(
