@@ -527,3 +527,53 @@ test "a note that's out of reach is refused, with its tension as a plain decimal
     )
   })
 }
+
+// At the usual tension the gap is 19 mm, and these lengths sound at 0.22 and 22,000 Hz.
+test "a line and its pegs are judged at the tuned tension, and not the usual one" with scenarios {
+  with_tool(() => {
+    expect_refusal(
+      "--note A4 1:0 1.05:0",
+      "the pegs at 1 m and 1.05 m are too close together to model: "
+        + "on this line they need a gap of 0.074 m",
+    )
+    expect_refusal(
+      "--note A4 2:1000000",
+      "the peg at 2 m is too close to a post to model: on this line it needs a gap of 0.074 m",
+    )
+    expect_refusal(
+      "--note A8 -l 0.5",
+      "this line would sound at 7040 Hz, and only 1 to 5000 Hz can be modeled",
+    )
+    expect_refusal("--note A2 1 2.5:1000000", "the peg at 2.5 m is past the end of the line")
+
+    for options in ["1:0.1 1.01:0.1", "-l 1000 -d 0.1", "-l 0.01 -d 100"] {
+      result = run_command("--note A0 -s 0.01 {options}")
+      expect result.stderr == "" and result.exit_code == 0
+    }
+  })
+}
+
+fn expect_same_as_tension(note: Str, options: Str) {
+  with_tool(() => {
+    tuned = run_command("--note {note} {options}")
+    expect tuned.stderr == "" and tuned.exit_code == 0
+    sound = saved("harp.wav")
+
+    (heading, some(rest)) = tuned.stdout.cut('\n') else panic("there's a report")
+    tension = heading.trim_prefix("Tuned to {note} with a tension of ").trim_suffix(" N.")
+    expect run_command("--tension {tension} {options}") == CommandResult { stdout: rest }
+    expect saved("harp.wav") == sound
+  })
+}
+
+test "the printed tension gives the same sound and the rest of the report" with scenarios {
+  (note, options) = each(
+    ("C#3", ""),
+    ("Bb1", "--one-by-one --follow 3 1 0.4:1.5"),
+    ("Cb0", "-l 10 -d 10 -p 2 7:180 3:200"),
+    ("C8", "-l 0.05 0.022:0.01"),
+    ("A0", "-l 0.5 -d 0.01322314"),  // the lowest tension
+    ("A2", "-d 5165.31"),            // and the highest
+  )
+  expect_same_as_tension(note, "-s 0.2 {options}")
+}

@@ -9,4 +9,5 @@ export PROGRAM="$PWD/harp"
 
 python3 "$tests/listen.py"
 python3 "$tests/unchanged.py"
+python3 "$tests/tuned.py"
 python3 "$tests/work.py"
