@@ -70,6 +70,19 @@ fn Options.chosen_tension(self) -> Newtons {
 
 // Saves the sound, and returns the report.
 fn run(options: Options, out: Path) -> Text {
+  claim if options.note is not none and options.tension is not none {
+    fails and worker.play_all never called
+  }
+
+  // The line has the tension that was found for the note, or else the one that it always had.
+  claim before Line.new(_, tension, _) {
+    if options.note is some(note) {
+      last tuning.tension_for(note: note) returned found and tension == found
+    } else {
+      tension == (options.tension else 484.0)
+    }
+  }
+
   bare = Line(micrometers(options.length), options.chosen_tension(), options.density)
   position = if options.pluck is some(distance) { micrometers(distance) } else { bare.length / 10 }
   if not (0 < position < bare.length) { fail Mistake.pluck_off_the_line(bare.length) }

@@ -43,7 +43,15 @@ type Digits = Int where 0 <= it < 100_000_000_000_000_000
 
 // Rounds to six significant figures, and leaves zeros in place of the rest.
 fn round_digits(digits: Digits) -> Int {
+  // Five parts in a million of the tension are under half a hundredth of a cent.
+  claim 200_000 * (result - digits).abs() <= digits
+
   var unit = 1
-  while digits >= 1_000_000 * unit { unit *= 10 }
+  while digits >= 1_000_000 * unit {
+    invariant unit == 1 or 0 < 100_000 * unit <= digits
+
+    unit *= 10
+  }
+
   (digits + unit / 2) / unit * unit
 }
