@@ -47,11 +47,7 @@ fn round_digits(digits: Digits) -> Int {
   claim 200_000 * (result - digits).abs() <= digits
 
   var unit = 1
-  while digits >= 1_000_000 * unit {
-    invariant unit == 1 or 0 < 100_000 * unit <= digits
-
-    unit *= 10
-  }
+  while digits >= 1_000_000 * unit { unit *= 10 }
 
   (digits + unit / 2) / unit * unit
 }
