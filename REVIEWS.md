@@ -29,3 +29,35 @@ It's rare: 11 of 14,000 commands that were drawn to look for it, all with four p
 - 4,000 symmetrical lines, plucked in the middle. No silent overtone had a level.
 - Saving through links, including dangling and looping ones, to folders, pipes, devices and a 254-byte name, four runs to one file at once, and Ctrl-C.
 - The largest inputs. A minute with a dozen pegs took 0.1 s, or 0.5 s with 22,000 rows. 9,999 pegs with `--follow 100` took 9 s. The 12-hour limit falls where it should.
+
+## 2027-01-06, a second review, at 6840283
+
+The code hasn't changed since the review above, and its bug is still there.
+
+### Bug: a clear overtone is left out and called `faint`, though it's outside the blur
+
+    $ harp -l 10 -t 100 -d 10 -p 6.24 --follow 8 3.68:45 7.27:20 7.86:84
+    ...
+    #     Hz  note           from bare     dB
+    1   2.95  below hearing     -914.8    0.0
+    2   5.03  below hearing    -1190.7  faint
+
+Number 2 should read -35.6, and be in the table of the strongest when `--top` has room. That's its level in the saved file, in the theory of a real string, and in the program's own report with `-r 4.4`. NOTES.md only leaves out what's 60 dB down or too low to measure. README.md also lets a tone go missing within four cycles of another, which is 2 Hz here, but these two are 2.08 Hz apart. So the row isn't marked `blurred`, and reads just like an overtone that the pluck left silent.
+
+Two more cases:
+- On the usual line, `-s 0.32 -p 0.23 --follow 6 1.07:65 1.24:1.3` calls 193.87 Hz `faint`. With `-s 0.4` it's -38.5 dB.
+- The `faint` row can be the loudest one that isn't `too low`. With `-l 10 -t 100 -d 10 -r 6.32 --follow 6 0.3:3700 5.63:28 5.64:150 7.96:3400`, 2.82 Hz is `faint`, but in the file it's 8.8 dB louder than the row that reads 0.0.
+
+It's rare: 4 of 9,599 drawn lines, and 18 of 7,462 that were drawn to look for it. In those that I looked at, the next number was 4 to 4.5 cycles away. It may be related to the bug above, so try both with any fix. But it needs only two pegs, and in the first case the sentence about the lowest frequency is true.
+
+### Stated limits, for the owner to decide
+- **With `--note`, the gap that a refusal asks for can be refused too.** `--note A3 0.01:50` says that the peg "needs a gap of 0.037 m". At 0.037 it needs 0.051, then 0.059, and it takes seven moves to reach 0.067, which plays. It happens with a usual peg too: `--note A4 0.05` asks for 0.074, and then 0.075. Each gap is true at that try's tension, as NOTES.md says, but the message mentions no tension. Should it say that moving the peg changes the gap?
+- **What you hear may not have fallen at all after one `--ring` time, even with no pegs.** README.md puts a slow fall down to heavy pegs, and its worst example is 41 dB. But with `-l 10 -t 100 -d 10 -p 9.99 -r 0.1 -s 0.2`, the loudest sample of the file comes just after the ring time, when the pluck's kink reaches the left post. It dies away after that. At the default ring, the least fall that I found was 34 dB, with ten pegs on that line. Should README.md say so?
+
+### What I tried, and found nothing wrong with
+- **Loudness against a real pegged string,** worked out from its modes' shapes. On 4,586 lines, including plucks on or beside a peg or a post, 58,440 clear levels under 1.5 kHz were all within 2.4 dB, and on all but 36 lines within 0.5 dB. With a short ring, a harmonic that should be silent can show faintly, as number 20 does at -54 dB with `-r 0.2`, but it's really in the file.
+- **`--one-by-one` against separate runs.** In 997 commands with up to 45 pegs, each of 12,347 plucks had the same bytes and report as its pegs played alone in a shuffled order. `STET_CORES` was from 1 to 16, and some lengths were at the edge of a block. `this peg` matched a separate model for the first five numbers.
+- **Crowded lines.** 4,877 lines with up to 100 pegs, evenly spaced or not, and some weightless. On the usual line, every listed frequency was within 4 cents of one of a real string's.
+- **Odd text:** commas, units, `nan`, `-0`, tiny weights, wide digits, repeated options, lines of no length, a bad `STET_CORES`, and file names with a newline or bytes that aren't UTF-8.
+- **Saves that go wrong:** a limit on the file's size, a kill partway, the folder moved or the unfinished file deleted during a save, and `/dev/stdout` sent to a file. None lost an old file or left a cut one under its name, and a replaced file keeps its permissions. If the report can't be written, the sound is saved and the exit code is 101, which README.md doesn't list.
+- **Speed, one by one.** 104 pegs took 0.4 s. Thirteen plucks of ten minutes took 1.8 s and 36 MB, and 100 plucks with 290,000 rows in all took 4 s.
