@@ -142,6 +142,66 @@ test "a mode that's swamped by one too low to measure isn't said not to be there
   })
 }
 
+// In the file, 92.37 Hz is 20 dB louder than 136.89 Hz.
+test "a loud tone that was missed isn't said not to be there" with scenarios {
+  expected = """
+    With no pegs, this line should sound 110.00 Hz (A2).
+
+                                                           v
+    |------------o--o--o-----o--------------o--o-----------------|
+    The lowest frequency above 92.37 Hz is 136.89 Hz (C#3 -21c). The strongest are:
+        Hz  x bare  note       dB
+    136.89   1.244  C#3 -21c  0.0  ##############################
+    """
+  expect_report("-s 0.1 -p 1.8 0.4:10 0.5:1 0.6:10 0.8:10 1.3:1 1.4:10", expected)
+}
+
+test "nor is one that blurs into the lowest that was found" with scenarios {
+  expected = """
+    With no pegs, this line should sound 5.00 Hz (below hearing).
+
+           v
+    |----------------------------o-------------------------------|
+    The lowest frequency above 9.79 Hz is 10.72 Hz (below hearing). The strongest are:
+       Hz  x bare  note             dB
+    10.72   2.144  below hearing   0.0  ##############################
+    20.97   4.193  E0 +30c        -1.3  #############################
+    The note and its overtones, with their shifts in cents:
+    #     Hz  note           from bare       dB
+    1   2.08  below hearing    -1517.5  too low
+    2   9.79  below hearing      -36.8  blurred
+    3  10.72  below hearing     -581.3  blurred
+    """
+  expect_report("-l 10 -t 100 -d 10 --top 2 --follow 3 4.8:200", expected)
+}
+
+test "nor is one that's too faint to list" with scenarios {
+  expected = """
+    With no pegs, this line should sound 5.00 Hz (below hearing).
+
+           v
+    |-----------------------o------------------------------------|
+    The lowest frequency above 8.25 Hz is 12.87 Hz (below hearing). The strongest are:
+       Hz  x bare  note            dB
+    12.87   2.574  below hearing  0.0  ##############################
+    The note and its overtones, with their shifts in cents:
+    #     Hz  note           from bare       dB
+    1   1.01  below hearing    -2760.6  too low
+    2   8.25  below hearing     -333.8    faint
+    3  12.87  below hearing     -265.0      0.0
+    """
+  expect_report("-l 10 -t 100 -d 10 --top 1 --follow 3 3.9:1000", expected)
+}
+
+// The file has a clear tone at 4.84 Hz.
+test "if no frequency is found, the report doesn't say that there's none" with scenarios {
+  with_tool(() => {
+    towels = run_command("-l 10 -t 100 -d 10 -p 9.5 1:200 1.5:200 2.5:200 5:200 8:200 9:200").stdout
+    expect towels.lines()[4]
+      == "No frequency could be picked out, and anything under 2.50 Hz is too low to measure."
+  })
+}
+
 test "one by one, it plays the bare line and then adds each peg in the order given" with scenarios {
   with_tool(() => {
     output = run_command("--one-by-one 1.2:4 0.5 -s 0.1").stdout
