@@ -1,3 +1,4 @@
+import sim
 import ./drawn
 import ./harp { pluck }
 import ./theory { ideal }
@@ -62,18 +63,23 @@ fn listed_in(text: Str) -> List<F64> {
 type Dozen = Int where 0 <= it <= 12
 
 // Heavy pegs crowd the modes together, and a short sound can't tell them apart.
-test "on any line, the report lists only modes, each once, and has one for every peak" (
-  count: Dozen,
-) {
-  set_time_limit(120s)
-
+fn crowded_pluck(count: Dozen) -> (Line, RingSeconds, Listener) {
   bare = drawn.bare_line()
   weight = drawn.weight_of(bare)
   line = drawn.with_pegs(bare, count, min(weight / 100.0, 1e6), min(100.0 * weight, 1e6))
   seconds = min(drawn.between(8.1, 40.0) / line.bare_pitch(), 10.0)
   ring = drawn.ring(2.0 * seconds)
   sample_count = (seconds * F64(sample_rate)).ceil().to_int() else panic("it's ten seconds at most")
-  var sound = start_of(pluck(line, drawn.position(line), ring), sample_count, ring)
+  (line, ring, start_of(pluck(line, drawn.position(line), ring), sample_count, ring))
+}
+
+test "on any line, the report lists only modes, each once, and has one for every peak" (
+  count: Dozen,
+) {
+  set_time_limit(120s)
+
+  (line, ring, heard) = crowded_pluck(count)
+  var sound = heard
   text = table_for(line, ring, sound, 1_000_000)
   listed = listed_in(text)
   floor = spectrum.lowest_measurable(sound.size)
@@ -92,9 +98,72 @@ test "on any line, the report lists only modes, each once, and has one for every
   }
 
   // The window spreads a tone over four cycles, so that's as far as a peak can be from its cause.
-  reach = 4.0 / seconds
+  reach = 4.0 * F64(sample_rate) / F64(sound.size)
   for peak in sound.peaks() {
     expect peak.hertz < floor + reach or listed.any(hertz => (hertz - peak.hertz).abs() < reach)
+  }
+}
+
+fn is_well_below(hertz: F64, lowest: F64) -> Bool {
+  1200.0 * (lowest / hertz).log2() > 1.0 and lowest - hertz > 0.01
+}
+
+// This goes through the modes one by one, and pays no heed to how loud they are.
+fn expect_no_mode_denied(line: Line, measured: Measurement) {
+  text = frequencies(line, measured, 1)
+  var above = 5.0 * F64(sample_rate) / F64(measured.sample_count)
+  lowest = measured.lowest() else {
+    expect text
+      == "No frequency could be picked out, "
+        + "and anything under {above.to_fixed(2)} Hz is too low to measure.\n"
+    return
+  }
+
+  var mode = measured.modes.mode(1)
+  while is_well_below(mode.hertz, lowest) {
+    above = max(above, mode.hertz)
+    mode = measured.modes.mode(mode.number + 1)
+  }
+
+  expect text.starts_with(
+    "The lowest frequency above {above.to_fixed(2)} Hz is {lowest.to_fixed(2)} Hz"
+  )
+
+  // Nor has a real string anything between the printed figures. The margin is a cent, 0.01 Hz,
+  // their rounding and the simulation's own error.
+  figures = text.words().filter_map(word => word.to_float())
+  share = 0.000_58 + 0.000_7 * (line.bare_pitch() / 1000.0).powi(2) + (lowest / 10_000.0).powi(2)
+  margin = 0.015 + lowest * share
+  (low, high) = (figures[0] + margin, figures[1] - margin)
+  expect low >= high or not ideal(line).has_mode_between(low, high)
+}
+
+test "on any line, the lowest frequency is only said to be so above the mode before it" (
+  count: Dozen,
+) {
+  set_time_limit(120s)
+
+  (line, ring, heard) = crowded_pluck(count)
+  var sound = heard
+  expect_no_mode_denied(line, measure(line, ring, edit sound) else panic("it's long enough"))
+}
+
+// A tonne near the middle puts the modes in pairs, which are drawn to be on both sides of a cent
+// and of 0.01 Hz apart.
+test "that holds whichever modes the sound misses, and however close together they are" (
+  count: Dozen,
+) {
+  var line = drawn.pegged_line(if Sim.below(2) == 0 { 0 } else { count })
+  place = (F64(line.length) * (0.5 + drawn.between(1e-5, 1e-2))).to_int() else panic("it's finite")
+  line.clip(Peg { position: place, weight: 1e6 }) catch _ {}
+
+  modes = Modes(line, drawn.ring(22.0))
+  for number in 1..=20 {
+    hertz = modes.mode(number).hertz * cent.pow(F64(Sim.below(19) - 9) / 10.0)
+    if spectrum.lowest_measurable(longest_listen) <= hertz < F64(sample_rate) / 2.0 {
+      peaks: List<Peak> = [Peak { hertz, level: 0.0 }]
+      expect_no_mode_denied(line, Measurement { peaks, sample_count: longest_listen, modes })
+    }
   }
 }
 
