@@ -17,6 +17,7 @@ None.
 11. The saved sound and the rest of the report are exactly the same with and without `--follow`.
 12. Whenever the report says that the line is tuned, number 1 with all the pegs on is within a hundredth of a cent of that note.
 13. Giving the printed tension to `--tension`, in place of `--note`, gives exactly the same sound and the rest of the report.
+14. When I'm told that the lowest frequency above X is Y, the simulated line has no mode between them, apart from any within a cent or 0.01 Hz of Y.
 
 ## Other rules
 - Distances are rounded to the micrometer, and the smallest gap is rounded up to a whole millimeter.
@@ -26,7 +27,8 @@ None.
 - An existing output file is replaced. A pipe or a device is refused, apart from /dev/null. A sound that's too long for a WAV file, about 12 hours, is refused.
 - The report measures the start of each pluck: half the ring time, or 11 seconds, or the whole recording, whichever is shortest. Its levels are those of that part, relative to the strongest frequency.
 - A peak that's over a cent from every mode of the simulated line is reported at the nearest mode, with the level that was measured. It's left out if that mode is too low to measure, or has a peak of its own.
-- The report leaves out what's over 60 dB below the loudest part of the spectrum, or has fewer than five cycles in the measured part. It says what that lowest measurable frequency is. If the line has a mode within four cycles above that which wasn't found, it gives that mode's frequency instead, since a lower one may have swamped it.
+- The report leaves out what's over 60 dB below the loudest part of the spectrum, or has fewer than five cycles in the measured part.
+- In "The lowest frequency above X is Y", X and Y are compared before they're rounded, so the mode that X stands for can be up to 0.005 Hz above the printed figure.
 - If the measured part has fewer than eight periods of the bare pitch, the sound is still saved, and the report says how long it needs to be in place of a table.
 - `--follow` takes a count from 1 to 100, and any other is refused before anything is saved. Its table ends each pluck's report, whatever `--top` is, and even if the sound is too short to measure or nothing stands out.
 - Number n is the nth lowest frequency of a real string with those weights on it, even if it's silent, below hearing or almost equal to the next. Shifts come from the unrounded frequencies, and never read -0.0.

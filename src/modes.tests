@@ -42,6 +42,17 @@ test "between two modes, the nearer is chosen" {
   expect not modes.has_one_within_a_cent(each(109.93, 110.07))
 }
 
+// This halves the ratio of its two ends, so it's as exact for a low mode as for a high one.
+pub fn exact_hertz(modes: Modes, number: Int) -> F64 {
+  var low = 1e-9, high = highest_hertz
+  for _ in 0..50 {
+    middle = (low * high).sqrt()
+    if modes.half_waves(middle) < F64(number) { low = middle } else { high = middle }
+  }
+
+  low
+}
+
 type Number = Int where 1 <= it <= 100
 
 test "on any line, a mode is near just the frequencies that are within so many cents of it" (
@@ -49,15 +60,8 @@ test "on any line, a mode is near just the frequencies that are within so many c
   number: Number,
 ) {
   modes = Modes(drawn.pegged_line(count), drawn.ring())
-
-  // This halves the ratio of its two ends, so it's as exact for a low mode as for a high one.
-  var low = 1e-9, high = highest_hertz
-  for _ in 0..50 {
-    middle = (low * high).sqrt()
-    if modes.half_waves(middle) < F64(number) { low = middle } else { high = middle }
-  }
-
+  hertz = exact_hertz(modes, number)
   for cents in [-5.01, -4.99, 0.0, 4.99, 5.01] {
-    expect modes.is_near(number, low * F64(2).pow(cents / 1200.0), 5.0) == (cents.abs() < 5.0)
+    expect modes.is_near(number, hertz * F64(2).pow(cents / 1200.0), 5.0) == (cents.abs() < 5.0)
   }
 }

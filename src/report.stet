@@ -65,17 +65,20 @@ pub fn frequencies(line: Line, measurement: Measurement?, count: Int) -> Text {
       + "--seconds {seconds} and --ring {max(2.0 * seconds, 0.1)}.\n"
   }
 
-  // A mode just above the floor may have been swamped, so the report only speaks for what's higher.
-  found = measured.lowest()
-  unclear = min(spectrum.lowest_clear(measured.sample_count), (found else F64.infinity()) / cent)
-  floor = max(measured.floor(), measured.modes.highest_below(unclear)).to_fixed(2)
-  lowest = found else return "No frequency above {floor} Hz stands out.\n"
+  lowest = measured.lowest()
+    else return "No frequency could be picked out, "
+      + "and anything under {measured.floor().to_fixed(2)} Hz is too low to measure.\n"
+
+  // Any lower mode may be in the sound without a peak, so the report only speaks for what's above
+  // them all. One that's within a cent, or the last printed digit, counts as the same frequency.
+  mode_before = measured.modes.highest_below(min(lowest / cent, lowest - 0.01))
+  above = max(measured.floor(), mode_before).to_fixed(2)
 
   var rows: List<List<Text>> = [["Hz", "x bare", "note", "dB"]]
   for peak in measured.strongest(count) { rows.push(row(peak, line.bare_pitch())) }
 
   // Pegs often leave the note itself too weak for the table.
-  "The lowest frequency above {floor} Hz is {with_note(lowest)}. The strongest are:\n"
+  "The lowest frequency above {above} Hz is {with_note(lowest)}. The strongest are:\n"
     + unicode.format_table(rows, [:right, :right, :left, :right, :left])
 }
 

@@ -1,6 +1,7 @@
 import sim
 import ./drawn
 import ./harp { pluck }
+import ./modes { exact_hertz }
 import ./theory { ideal }
 
 fn start_of(take harp: Harp, sample_count: Size, ring: RingSeconds) -> Listener {
@@ -55,7 +56,7 @@ test "the shortest sound that's measured gives the pitch within a cent, and only
   }
 }
 
-// The first column of a table, which has no rows if nothing stands out.
+// The first column of a table, which has no rows if no frequency was found.
 fn listed_in(text: Str) -> List<F64> {
   text.lines().filter_map(each => each.words().first()?.to_float())
 }
@@ -119,10 +120,10 @@ fn expect_no_mode_denied(line: Line, measured: Measurement) {
     return
   }
 
-  var mode = measured.modes.mode(1)
-  while is_well_below(mode.hertz, lowest) {
-    above = max(above, mode.hertz)
-    mode = measured.modes.mode(mode.number + 1)
+  var number = 1
+  while is_well_below(exact_hertz(measured.modes, number), lowest) {
+    above = max(above, measured.modes.mode(number).hertz)
+    number += 1
   }
 
   expect text.starts_with(
@@ -178,8 +179,10 @@ test "a longer sound has nothing strong where a short one's report says that the
   line = drawn.with_pegs(Line(2_000_000, 484.0, 2.5), count, 5.0, 50.0)
   harp = pluck(line, 20_000 * at, 1000.0)
   text = table_for(line, 1000.0, start_of(harp, 4800, 1000.0), 1)
+  if text.starts_with("No frequency could be picked out") { return }
+
   figures = text.words().filter_map(word => word.to_float())
-  (floor, lowest) = (figures[0], if text.starts_with("No") { F64.infinity() } else { figures[1] })
+  (floor, lowest) = (figures[0], figures[1])
 
   var longer = start_of(harp, 48_000, 1000.0)
   for peak in longer.peaks() {
@@ -208,5 +211,5 @@ test "a sound that's too short gets advice that works, in place of a table" {
 
 test "silence has no table" {
   expect table_for(Line(2_000_000, 484.0, 2.5), 4.0, Listener.of(List.filled(4800, 0.0)), 8)
-    == "No frequency above 50.00 Hz stands out.\n"
+    == "No frequency could be picked out, and anything under 50.00 Hz is too low to measure.\n"
 }

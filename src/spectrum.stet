@@ -27,11 +27,6 @@ pub fn smallest_clear_gap(sample_count: Size) -> F64 {
   F64(spread_cycles * sample_rate) / F64(sample_count)
 }
 
-// A tone under this frequency can blur into one that's too low to measure, and be left out with it.
-pub fn lowest_clear(sample_count: Size) -> F64 {
-  F64((fewest_cycles + spread_cycles) * sample_rate) / F64(sample_count)
-}
-
 // Collects the start of a sound, a block at a time.
 pub type Listener {
   pub readonly size: Size,  // how many samples it listens to

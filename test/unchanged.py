@@ -16,7 +16,7 @@ CASES = [
     ("bc8907058ea30adf", "-s 0.01 1"),
     ("882228040613edab", "-l 0.044 -r 0.1 -s 2"),
     ("c78f5de87f20920c", "-l 220 -r 30 0.019:1000000 100:0 219.981"),
-    ("db116bf153fe8457", "-p 0.000001 -r 1 -s 10 0.6:500"),
+    ("e0ca09f9e81751e0", "-p 0.000001 -r 1 -s 10 0.6:500"),
     ("55312621c219decf", "-p 1.9 -r 1000 -s 30 0.7:2000 1.3:2000"),
     ("8216ff257098546d", "-p 1.9 -r 1000 -s 30 --one-by-one 0.7:2000 1.3:2000 1:900"),
     ("dc05cc9058d5d0e3", f"-r 60 {pegs(12, 0.15)}"),
