@@ -195,11 +195,26 @@ test "nor is one that's too faint to list" with scenarios {
 
 // The file has a clear tone at 4.84 Hz.
 test "if no frequency is found, the report doesn't say that there's none" with scenarios {
-  with_tool(() => {
-    towels = run_command("-l 10 -t 100 -d 10 -p 9.5 1:200 1.5:200 2.5:200 5:200 8:200 9:200").stdout
-    expect towels.lines()[4]
-      == "No frequency could be picked out, and anything under 2.50 Hz is too low to measure."
-  })
+  expected = """
+    With no pegs, this line should sound 5.00 Hz (below hearing).
+
+                                                              v
+    |------o--o-----o--------------o-----------------o-----o-----|
+    No frequency could be picked out, and anything under 2.50 Hz is too low to measure.
+    The note and its overtones, with their shifts in cents:
+    #     Hz  note           from bare       dB
+    1   1.52  below hearing    -2056.8  too low
+    2   2.49  below hearing    -2406.7  too low
+    3   3.37  below hearing    -2583.3  blurred
+    4   4.84  below hearing    -2457.3  blurred
+    5   5.79  below hearing    -2532.2  blurred
+    6   7.99  below hearing    -2290.9  blurred
+    7  17.15  C#0 -18c         -1235.3    faint
+    """
+  expect_report(
+    "-l 10 -t 100 -d 10 -p 9.5 --follow 7 1:200 1.5:200 2.5:200 5:200 8:200 9:200",
+    expected,
+  )
 }
 
 test "one by one, it plays the bare line and then adds each peg in the order given" with scenarios {
@@ -373,6 +388,58 @@ test "an overtone can be too low, or blurred by one that's beyond the count" wit
     7  33.46  C1 +39c            -78.1  blurred
     """
   expect_report("-l 10 -t 100 -d 10 -p 2 --top 2 --follow 7 3:200 7:180", expected)
+}
+
+// In the file, number 2 is only 36 dB down. It's 4.2 cycles from number 1.
+test "an overtone that goes missing beside another is blurred, and not faint" with scenarios {
+  expected = """
+    With no pegs, this line should sound 5.00 Hz (below hearing).
+
+                                          v
+    |----------------------o--------------------o---o------------|
+    The lowest frequency above 2.50 Hz is 2.95 Hz (below hearing). The strongest are:
+       Hz  x bare  note             dB
+     2.95   0.590  below hearing   0.0  ##############################
+    12.23   2.445  below hearing  -8.6  #########################
+    The note and its overtones, with their shifts in cents:
+    #     Hz  note           from bare       dB
+    1   2.95  below hearing     -914.8      0.0
+    2   5.03  below hearing    -1190.7  blurred
+    3  12.23  below hearing     -354.1     -8.6
+    4  14.66  below hearing     -537.5    -12.8
+    5  18.60  D0 +23c           -511.5    -26.6
+    6  24.02  G0 -34c           -384.8    faint
+    7  27.60  A0 +6c            -411.2    -15.8
+    8  29.84  A#0 +41c          -507.3    -17.0
+    """
+  expect_report("-l 10 -t 100 -d 10 -p 6.24 --top 2 --follow 8 3.68:45 7.27:20 7.86:84", expected)
+}
+
+test "that holds when the other is beyond the count" with scenarios {
+  expected = """
+    With no pegs, this line should sound 110.00 Hz (A2).
+
+           v
+    |--------------------------------o----o----------------------|
+    The lowest frequency above 15.63 Hz is 19.10 Hz (D#0 -31c). The strongest are:
+        Hz  x bare  note        dB
+    206.59   1.878  G#3 -9c    0.0  ##############################
+    411.65   3.742  G#4 -15c  -2.2  ############################
+    The note and its overtones, with their shifts in cents:
+    #      Hz  note      from bare       dB
+    1   19.10  D#0 -31c    -3031.2    -11.6
+    2  193.87  G3 -19c      -218.9  blurred
+    """
+  expect_report("-s 0.32 -p 0.23 --top 2 --follow 2 1.07:65 1.24:1.3", expected)
+}
+
+// In the file, number 3 is 9 dB louder than the row that reads 0.0.
+test "it also holds when the other is too low to measure" with scenarios {
+  with_tool(() => {
+    pegs = "0.3:3700 5.63:28 5.64:150 7.96:3400"
+    towels = run_command("-l 10 -t 100 -d 10 -r 6.32 --follow 6 {pegs}").stdout
+    expect towels.contains("too low\n3   2.82  below hearing    -2891.6  blurred\n")
+  })
 }
 
 test "a sound that's too short to measure still has its overtones followed" with scenarios {
