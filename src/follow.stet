@@ -95,6 +95,15 @@ fn loudnesses(frequencies: [F64], measurement: Measurement?) -> List<Loudness> {
     }
   }
 
+  // A row is only faint if the numbers on either side of it are at least five cycles away.
+  claim every i, loudness in result {
+    if loudness is :faint {
+      measurement is some(measured)
+        and not measured.is_under_five_cycles(frequencies[i + 1] - frequencies[i])
+        and (i == 0 or not measured.is_under_five_cycles(frequencies[i] - frequencies[i - 1]))
+    }
+  }
+
   count = frequencies.size - 1
   measured = measurement else return List.filled(count, Loudness.too_low)
 

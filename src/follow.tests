@@ -139,7 +139,9 @@ test "on any line, each row has the real string's frequency, and the first dB th
       } else if real.count(other => (other - hertz).abs() * seconds < 4.0) > 1 {
         "blurred"
       } else {
-        listed.min_by(cells => (figure(cells[0]) - own).abs())?.get(3) else "faint"
+        is_crowded = real.count(other => (other - hertz).abs() * seconds < 5.0) > 1
+        listed.min_by(cells => (figure(cells[0]) - own).abs())?.get(3)
+          else if is_crowded { "blurred" } else { "faint" }
       }
   }
 
@@ -147,6 +149,26 @@ test "on any line, each row has the real string's frequency, and the first dB th
   for i in 0..min(rows.size + 1, count) {
     drift = cents(real[i], simulated[i + 1]).abs()
     expect (drift <= 5.0) == (i < rows.size) or (drift - 5.0).abs() < 0.02 / real[i]
+  }
+}
+
+// No row has a level in silence, so every one that could be called faint is.
+test "on any line, a row is only faint if every other number is five cycles away or more" (
+  peg_count: Dozen,
+  count: FollowCount,
+) {
+  bare = drawn.bare_line()
+  weight = drawn.weight_of(bare)
+  line = drawn.with_pegs(bare, peg_count, min(weight / 1000.0, 1e6), min(100.0 * weight, 1e6))
+  size = drawn_size(line)
+  seconds = F64(size) / F64(sample_rate)
+  var silence = spectrum.Listener.of(List.filled(size, 0.0))
+  measured = report.measure(line, 1000.0, edit silence)
+
+  real = List.filled_by(count + 1, i => ideal(line).mode(i + 1))
+  for i, cell in last_cells(overtones(line, none, 1000.0, measured, count)) {
+    is_alone = real.count(other => (other - real[i]).abs() * seconds < 5.0) == 1
+    expect (cell == "faint") == (is_alone and real[i] * seconds >= 5.0)
   }
 }
 

@@ -92,6 +92,10 @@ pub fn Measurement.floor(self) -> F64 { spectrum.lowest_measurable(@sample_count
 // Frequencies that are closer than this blur together.
 pub fn Measurement.blur(self) -> F64 { spectrum.smallest_clear_gap(@sample_count) }
 
+pub spec fn Measurement.is_under_five_cycles(self, hertz: F64) -> Bool {
+  hertz < 5.0 * F64(sample_rate) / F64(@sample_count)
+}
+
 // The frequency that a peak stands for, which is the nearest mode's if it's over a cent from any.
 // It stands for none if that mode is too low to measure, or has a peak of its own.
 fn Measurement.tone_of(self, peak: Peak) -> F64? {
