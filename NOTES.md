@@ -18,6 +18,7 @@ None.
 12. Whenever the report says that the line is tuned, number 1 with all the pegs on is within a hundredth of a cent of that note.
 13. Giving the printed tension to `--tension`, in place of `--note`, gives exactly the same sound and the rest of the report.
 14. When I'm told that the lowest frequency above X is Y, the simulated line has no mode between them, apart from any within a cent or 0.01 Hz of Y.
+15. No row reads `faint` while another number is under five cycles from it.
 
 ## Other rules
 - Distances are rounded to the micrometer, and the smallest gap is rounded up to a whole millimeter.
@@ -32,7 +33,7 @@ None.
 - If the measured part has fewer than eight periods of the bare pitch, the sound is still saved, and the report says how long it needs to be in place of a table.
 - `--follow` takes a count from 1 to 100, and any other is refused before anything is saved. Its table ends each pluck's report, whatever `--top` is, and even if the sound is too short to measure or nothing stands out.
 - Number n is the nth lowest frequency of a real string with those weights on it, even if it's silent, below hearing or almost equal to the next. Shifts come from the unrounded frequencies, and never read -0.0.
-- A row's `dB` is the first of these that applies: `too low` for under five cycles in the measured part, or a sound that's too short to measure; `blurred` if another number, even one beyond the count, is under four cycles away; its level in the table of the strongest, if `--top` had no limit; and `faint`.
+- A row's `dB` is the first of these that applies: `too low` for under five cycles in the measured part, or a sound that's too short to measure; `blurred` if another number, even one beyond the count, is under four cycles away; its level in the table of the strongest, if `--top` had no limit; `blurred` if another number, even one that's too low or beyond the count, is under five cycles away; and `faint`.
 - A row of the table of the strongest belongs to just one number, that of the simulated line's nearest mode. If a number has several, the nearest gives its level.
 - A level goes by number, even where two overtones change places in the simulation, so each then has the other's. That's a stated limit. With `-l 0.5 -p 0.075 --follow 12 0.275:17.101 0.15:79.302 0.3:3.735`, a real string would sound number 11, but row 12 has the level and row 11 is `faint`.
 - The table ends before the first number whose mode in the simulated line is over five cents from the real string's, and a sentence says so. Each pluck's table ends for itself, and a later one still has every shift.

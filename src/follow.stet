@@ -111,10 +111,14 @@ fn loudnesses(frequencies: [F64], measurement: Measurement?) -> List<Loudness> {
   List.filled_by(count, i => {
     hertz = frequencies[i]
     if hertz < measured.floor() { return :too_low }
-    if frequencies[i + 1] - hertz < measured.blur() { return :blurred }
-    if i > 0 and hertz - frequencies[i - 1] < measured.blur() { return :blurred }
-    if tones.get(i + 1) is some(tone) { :level(tone.level) } else { :faint }
+    if has_neighbor_within(frequencies, i, measured.blur()) { return :blurred }
+    if tones.get(i + 1) is some(tone) { return :level(tone.level) }
+    if has_neighbor_within(frequencies, i, measured.hiding_gap()) { :blurred } else { :faint }
   })
+}
+
+fn has_neighbor_within(frequencies: [F64], i: Size, gap: F64) -> Bool {
+  frequencies[i + 1] - frequencies[i] < gap or (i > 0 and frequencies[i] - frequencies[i - 1] < gap)
 }
 
 fn shift(from: F64, to: F64) -> Text { tenths(1200.0 * (to / from).log2()) }

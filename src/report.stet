@@ -92,6 +92,9 @@ pub fn Measurement.floor(self) -> F64 { spectrum.lowest_measurable(@sample_count
 // Frequencies that are closer than this blur together.
 pub fn Measurement.blur(self) -> F64 { spectrum.smallest_clear_gap(@sample_count) }
 
+// A frequency that's closer than this to another may have no peak, even if it's loud.
+pub fn Measurement.hiding_gap(self) -> F64 { spectrum.hiding_gap(@sample_count) }
+
 pub spec fn Measurement.is_under_five_cycles(self, hertz: F64) -> Bool {
   hertz < 5.0 * F64(sample_rate) / F64(@sample_count)
 }

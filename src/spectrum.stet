@@ -27,6 +27,14 @@ pub fn smallest_clear_gap(sample_count: Size) -> F64 {
   F64(spread_cycles * sample_rate) / F64(sample_count)
 }
 
+// A tone that's a little further off can still be a mere shoulder on a louder one, with no peak.
+const hiding_cycles = spread_cycles + 1
+
+// A tone that's closer than this to another can go missing in so many samples.
+pub fn hiding_gap(sample_count: Size) -> F64 {
+  F64(hiding_cycles * sample_rate) / F64(sample_count)
+}
+
 // Collects the start of a sound, a block at a time.
 pub type Listener {
   pub readonly size: Size,  // how many samples it listens to
