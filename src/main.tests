@@ -655,17 +655,32 @@ test "a note that's out of reach is refused, with its tension as a plain decimal
   })
 }
 
+const advice = "and moving a peg can change both, so leave some room to spare"
+
+// At 0.037 m, this peg needs 0.051 m.
+test "with --note, a refused gap comes with its tension, and a warning that both can change"
+    with scenarios {
+  with_tool(() => {
+    expect_refusal(
+      "--note A3 {each("", "--one-by-one")} 0.01:50",
+      "the peg at 0.01 m is too close to a post to model: "
+        + "on this line it needs a gap of 0.037 m at the tuned tension of 1954.55 N, {advice}",
+    )
+  })
+}
+
 // At the usual tension the gap is 19 mm, and these lengths sound at 0.22 and 22,000 Hz.
 test "a line and its pegs are judged at the tuned tension, and not the usual one" with scenarios {
   with_tool(() => {
     expect_refusal(
       "--note A4 1:0 1.05:0",
       "the pegs at 1 m and 1.05 m are too close together to model: "
-        + "on this line they need a gap of 0.074 m",
+        + "on this line they need a gap of 0.074 m at the tuned tension of 7744 N, {advice}",
     )
     expect_refusal(
       "--note A4 2:1000000",
-      "the peg at 2 m is too close to a post to model: on this line it needs a gap of 0.074 m",
+      "the peg at 2 m is too close to a post to model: "
+        + "on this line it needs a gap of 0.074 m at the tuned tension of 7744 N, {advice}",
     )
     expect_refusal(
       "--note A8 -l 0.5",
