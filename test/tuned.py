@@ -44,7 +44,17 @@ def run(*arguments):
     return subprocess.run([os.environ["PROGRAM"], *arguments], capture_output=True, text=True)
 
 
-tuned_count = 0
+def when_tuned(refusal, tension):
+    """Any refusal that asks for a gap has to say that the gap depends on the tuning."""
+    if "gap" not in refusal:
+        return refusal
+    return (
+        f"{refusal.rstrip()} at the tuned tension of {tension} N, "
+        "and moving a peg can change both, so leave some room to spare\n"
+    )
+
+
+tuned_count, refusals = 0, ""
 for _ in range(1000):
     letter, sign = draw.choice(list(SEMITONES_FROM_A)), draw.choice(list(SIGNS))
     octave = draw.randint(0, 8)
@@ -66,8 +76,11 @@ for _ in range(1000):
 
     sound = Path("harp.wav").read_bytes() if tuned.returncode == 0 else None
     plain = run("--tension", tension, *options)
-    assert (tuned.returncode, tuned.stderr) == (plain.returncode, plain.stderr), command
+    assert "tuned" not in plain.stderr, command
+    assert tuned.returncode == plain.returncode, command
+    assert tuned.stderr == when_tuned(plain.stderr, tension), f"{command}: {tuned.stderr}"
     if plain.returncode == 2:
+        refusals += plain.stderr
         continue
 
     heading = f"Tuned to {note} with a tension of {tension} N.\n"
@@ -80,3 +93,5 @@ for _ in range(1000):
     tuned_count += 1
 
 assert tuned_count >= 150, f"only {tuned_count} lines were tuned"
+for reason in ["too close to a post", "too close together", "would sound at"]:
+    assert reason in refusals, f"no refusal said {reason}"
