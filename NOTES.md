@@ -40,4 +40,4 @@ None.
 - `--note` takes a capital from A to G, an optional `#` or `b`, and an octave from 0 to 8. A sharp or flat is a semitone from its letter in that octave, so `Cb4` is B3 and `B#3` is C4.
 - It sets one tension for every pluck, which puts number 1 on the note with all the pegs on. That's rounded to six significant figures, with a half going up, and is refused if it's then outside `--tension`'s range.
 - `--note` with `--tension` is refused by a message that names both, even if that tension is out of range or isn't a number.
-- With `--note`, a peg that's past the end of the line is refused first, since there's then no tension to work out. The bare pitch and the gaps are judged at the tuned tension, just as if `--tension` had given it.
+- With `--note`, a peg that's past the end of the line is refused first, since there's then no tension to work out. The bare pitch and the gaps are judged at the tuned tension, just as if `--tension` had given it. A refusal of a peg that's too close then ends "at the tuned tension of 1954.55 N, and moving a peg can change both, so leave some room to spare", with the tension as the report would write it.

@@ -5,7 +5,9 @@ import io
 import system
 import ./damping { RingSeconds }
 import ./follow { FollowCount }
-import ./line { GramsPerMeter, Line, Meters, Newtons, Peg, meters, micrometers, sample_rate }
+import ./line {
+  GramsPerMeter, Line, Meters, Newtons, Peg, Refusal, meters, micrometers, sample_rate,
+}
 import ./note { Note }
 import ./report
 import ./session { Session }
@@ -49,7 +51,11 @@ Options is cli.Cli {
   out as "-o --out FILE"
 }
 
-type Mistake = pluck_off_the_line(length: Int) | too_long | note_with_tension
+type Mistake =
+  | pluck_off_the_line(length: Int)
+  | too_long
+  | note_with_tension
+  | too_close_when_tuned(refusal: Refusal, tension: Newtons)
 
 Mistake is Shown {
   fn text(self) -> Text {
@@ -58,6 +64,9 @@ Mistake is Shown {
         "--pluck must be between the posts, which are at 0 and {meters(length)} m"
       :too_long => "the sound would be longer than the 12 hours that a WAV file can hold"
       :note_with_tension => "--note sets the tension, so it can't be given with --tension"
+      :too_close_when_tuned(refusal, tension) =>
+        "{refusal} at the tuned tension of {tension.without_exponent()} N, "
+          + "and moving a peg can change both, so leave some room to spare"
     }
   }
 }
@@ -87,7 +96,15 @@ fn run(options: Options, out: Path) -> Text {
   position = if options.pluck is some(distance) { micrometers(distance) } else { bare.length / 10 }
   if not (0 < position < bare.length) { fail Mistake.pluck_off_the_line(bare.length) }
 
-  plan = Session(bare, options.pegs, options.one_by_one, min(cores.count(), cores.most_threads))
+  core_count = min(cores.count(), cores.most_threads)
+  plan = Session(bare, options.pegs, options.one_by_one, core_count) catch refusal {
+    if options.note is not none and refusal is :near_post(_, _) | :near_peg(_, _, _) {
+      fail Mistake.too_close_when_tuned(refusal, bare.tension)
+    }
+
+    fail refusal
+  }
+
   seconds = options.seconds else options.ring
   sample_count = (seconds * F64(sample_rate)).round().to_int() else panic("Seconds is in range")
   if plan.pluck_count() * sample_count > wav.max_samples { fail Mistake.too_long }
