@@ -76,6 +76,14 @@ test "a line that's just out of range isn't said to be in it" with scenarios {
   })
 }
 
+// A length is rounded to the micrometer.
+test "a line of no length is refused as that, and isn't given a pitch" with scenarios {
+  with_tool(() => {
+    length = each("0", "0.0000001", "-0")
+    expect_refusal("--length={length} {each("", "-t 100 -p 1 0.5")}", "this line has no length")
+  })
+}
+
 test "a number that's out of range is refused" with scenarios {
   with_tool(() => {
     for command in ["x", "1:-3", "-l 0", "-l nan", "-t 0", "-d inf", "-r 0", "-s 0", "-s 1e9"] {
