@@ -102,6 +102,9 @@ pub fn Line.new(length: Micrometers, tension: Newtons, density: GramsPerMeter) -
     fails Refusal {
   claim never panics
 
+  // A refusal only ever quotes a pitch that's a number.
+  claim if fails :pitch_out_of_range(hertz) { hertz.is_finite() }
+
   speed = wave_speed(tension, density)
   pitch = speed / (2.0 * meters(length))
   if not (lowest_pitch * (1.0 - rounding) <= pitch <= highest_pitch * (1.0 + rounding)) {
