@@ -22,6 +22,7 @@ None.
 
 ## Other rules
 - Distances are rounded to the micrometer, and the smallest gap is rounded up to a whole millimeter.
+- A length that rounds to zero is refused with "this line has no length". With `--note`, it's refused before that, for needing a tension of 0 N.
 - The pluck has to be strictly between the posts, and may be on a peg.
 - Each pluck is scaled so that its loudest sample is 1 dB under full scale, so loudness can't be compared between plucks. Its last 5 ms are faded out.
 - `--one-by-one` adds the pegs in the order given, and `--seconds` is then the length of each pluck. Otherwise their order doesn't matter.

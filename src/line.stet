@@ -42,6 +42,7 @@ pub Peg is FromText {
 }
 
 pub type Refusal =
+  | no_length
   | pitch_out_of_range(hertz: F64)
   | too_short(smallest_gap: Int)
   | off_the_line(position: Micrometers)
@@ -51,6 +52,7 @@ pub type Refusal =
 Refusal is Shown {
   fn text(self) -> Text {
     match self {
+      :no_length => "this line has no length"
       :pitch_out_of_range(hertz) => "this line would sound at {quoted(hertz)} Hz, and only "
         + "{lowest_pitch} to {highest_pitch} Hz can be modeled"
       :too_short(gap) => "this line is too short to model: it needs to be {meters(gap)} m or more"
@@ -104,6 +106,9 @@ pub fn Line.new(length: Micrometers, tension: Newtons, density: GramsPerMeter) -
 
   // A refusal only ever quotes a pitch that's a number.
   claim if fails :pitch_out_of_range(hertz) { hertz.is_finite() }
+  claim (fails :no_length) == (length == 0)
+
+  if length == 0 { fail :no_length }
 
   speed = wave_speed(tension, density)
   pitch = speed / (2.0 * meters(length))

@@ -16,7 +16,8 @@ test "a line that can't be modeled is refused" {
   expect Line(220_000_001, 484.0, 2.5) fails :pitch_out_of_range(_)
   expect Line(44_000, 484.0, 2.5).bare_pitch() == 5000.0
   expect Line(43_999, 484.0, 2.5) fails :pitch_out_of_range(_)
-  expect Line(0, 484.0, 2.5) fails :pitch_out_of_range(_)
+  expect Line(0, 484.0, 2.5) fails :no_length
+  expect Line(1, 484.0, 2.5) fails :pitch_out_of_range(_)
   expect Line(500, 0.01, 10.0) fails :too_short(1000)
 }
 
