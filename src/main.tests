@@ -450,6 +450,19 @@ test "it also holds when the other is too low to measure" with scenarios {
   })
 }
 
+// In the file, number 3 is 15 dB under number 2, and 73 dB under number 1.
+test "the 60 dB cut counts from the loudest tone, even if that's too low to list" with scenarios {
+  expected = """
+    1   1.07  below hearing    -3266.5  too low
+    2   7.18  below hearing    -1173.0      0.0
+    3  14.29  below hearing     -684.3    faint
+    """
+  with_tool(() => {
+    pegs = "1.783295:3.992 0.373368:3173 2.5:0.2949"
+    expect run_command("-l 5 -d 10 -t 50 --follow 5 {pegs}").stdout.contains(expected)
+  })
+}
+
 test "a sound that's too short to measure still has its overtones followed" with scenarios {
   expected = """
     With no pegs, this line should sound 110.00 Hz (A2).
