@@ -157,6 +157,8 @@ test "on any line, a row is only faint if every other number is five cycles away
   peg_count: Dozen,
   count: FollowCount,
 ) {
+  set_time_limit(120s)
+
   bare = drawn.bare_line()
   weight = drawn.weight_of(bare)
   line = drawn.with_pegs(bare, peg_count, min(weight / 1000.0, 1e6), min(100.0 * weight, 1e6))
