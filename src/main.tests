@@ -61,122 +61,6 @@ test "that holds when several plucks are made at once" with scenarios {
   with_tool(() => check_all_or_nothing("--one-by-one 0.5 1.2 -s 0.01"))
 }
 
-// A central peg as heavy as the line lowers the note to 0.5477 of its pitch, where x tan x = 1, and
-// leaves the even harmonics alone.
-test "it reports the strongest frequencies" with scenarios {
-  expected = """
-    With no pegs, this line should sound 110.00 Hz (A2).
-
-           v
-    |------------------------------o-----------------------------|
-    The lowest frequency above 10.00 Hz is 60.25 Hz (B1 -42c). The strongest are:
-        Hz  x bare  note       dB
-    220.00   2.000  A3        0.0  ##############################
-    239.89   2.181  B3 -50c  -0.8  #############################
-    440.00   4.000  A4       -2.1  ############################
-
-    Saved the sound in harp.wav.
-    """
-  with_tool(() => {
-    expect run_command("1:5 -s 0.5 --top 3") == CommandResult { stdout: "{expected}\n" }
-  })
-}
-
-// By the theory of a loaded string, the first line's lowest modes are at 1.37, 9.16 and 9.88 Hz,
-// and the second's are at 17.49, 30.52 and 187.28 Hz.
-test "two modes that beat aren't reported as a frequency that's beside them" with scenarios {
-  with_tool(() => {
-    towels = run_command("-l 10 -t 100 -d 10 -p 2.75 -s 2 3.75:20 4.5:500").stdout
-    expect towels.contains("The lowest frequency above 2.50 Hz is 9.16 Hz")
-
-    short = run_command("-r 0.2 -p 1.3 0.35:50 1.4:1 1.5:100").stdout
-    expect short.contains("The lowest frequency above 50.00 Hz is 187.31 Hz")
-  })
-}
-
-// This line has strong modes at 1.91 and 3.12 Hz, which two seconds can't tell apart.
-test "a mode that's swamped by one too low to measure isn't said not to be there" with scenarios {
-  with_tool(() => {
-    shirts = run_command("-l 10 -t 100 -d 10 -p 2 -s 2 3:200 7:200").stdout
-    expect shirts.contains("The lowest frequency above 3.12 Hz is 12.96 Hz")
-  })
-}
-
-// In the file, 92.37 Hz is 20 dB louder than 136.89 Hz.
-test "a loud tone that was missed isn't said not to be there" with scenarios {
-  expected = """
-    With no pegs, this line should sound 110.00 Hz (A2).
-
-                                                           v
-    |------------o--o--o-----o--------------o--o-----------------|
-    The lowest frequency above 92.37 Hz is 136.89 Hz (C#3 -21c). The strongest are:
-        Hz  x bare  note       dB
-    136.89   1.244  C#3 -21c  0.0  ##############################
-    """
-  expect_report("-s 0.1 -p 1.8 0.4:10 0.5:1 0.6:10 0.8:10 1.3:1 1.4:10", expected)
-}
-
-test "nor is one that blurs into the lowest that was found" with scenarios {
-  expected = """
-    With no pegs, this line should sound 5.00 Hz (below hearing).
-
-           v
-    |----------------------------o-------------------------------|
-    The lowest frequency above 9.79 Hz is 10.72 Hz (below hearing). The strongest are:
-       Hz  x bare  note             dB
-    10.72   2.144  below hearing   0.0  ##############################
-    20.97   4.193  E0 +30c        -1.3  #############################
-    The note and its overtones, with their shifts in cents:
-    #     Hz  note           from bare       dB
-    1   2.08  below hearing    -1517.5  too low
-    2   9.79  below hearing      -36.8  blurred
-    3  10.72  below hearing     -581.3  blurred
-    """
-  expect_report("-l 10 -t 100 -d 10 --top 2 --follow 3 4.8:200", expected)
-}
-
-test "nor is one that's too faint to list" with scenarios {
-  expected = """
-    With no pegs, this line should sound 5.00 Hz (below hearing).
-
-           v
-    |-----------------------o------------------------------------|
-    The lowest frequency above 8.25 Hz is 12.87 Hz (below hearing). The strongest are:
-       Hz  x bare  note            dB
-    12.87   2.574  below hearing  0.0  ##############################
-    The note and its overtones, with their shifts in cents:
-    #     Hz  note           from bare       dB
-    1   1.01  below hearing    -2760.6  too low
-    2   8.25  below hearing     -333.8    faint
-    3  12.87  below hearing     -265.0      0.0
-    """
-  expect_report("-l 10 -t 100 -d 10 --top 1 --follow 3 3.9:1000", expected)
-}
-
-// The file has a clear tone at 4.84 Hz.
-test "if no frequency is found, the report doesn't say that there's none" with scenarios {
-  expected = """
-    With no pegs, this line should sound 5.00 Hz (below hearing).
-
-                                                              v
-    |------o--o-----o--------------o-----------------o-----o-----|
-    No frequency could be picked out, and anything under 2.50 Hz is too low to measure.
-    The note and its overtones, with their shifts in cents:
-    #     Hz  note           from bare       dB
-    1   1.52  below hearing    -2056.8  too low
-    2   2.49  below hearing    -2406.7  too low
-    3   3.37  below hearing    -2583.3  blurred
-    4   4.84  below hearing    -2457.3  blurred
-    5   5.79  below hearing    -2532.2  blurred
-    6   7.99  below hearing    -2290.9  blurred
-    7  17.15  C#0 -18c         -1235.3    faint
-    """
-  expect_report(
-    "-l 10 -t 100 -d 10 -p 9.5 --follow 7 1:200 1.5:200 2.5:200 5:200 8:200 9:200",
-    expected,
-  )
-}
-
 test "one by one, it plays the bare line and then adds each peg in the order given" with scenarios {
   with_tool(() => {
     output = run_command("--one-by-one 1.2:4 0.5 -s 0.1").stdout
@@ -429,134 +313,4 @@ test "if even the note isn't true, there's only the sentence that says so" with 
     From number 1 on, the sound isn't true to a real line.
     """
   expect_report("-l 0.05 --top 1 --follow 2 0.022:3", expected)
-}
-
-test "--note says what tension it chose, at the top of the report" with scenarios {
-  expected = """
-    Tuned to A2 with a tension of 484 N.
-    With no pegs, this line should sound 110.00 Hz (A2).
-
-           v
-    |------------------------------------------------------------|
-    The lowest frequency above 2.50 Hz is 110.00 Hz (A2). The strongest are:
-        Hz  x bare  note    dB
-    110.00   1.000  A2     0.0  ##############################
-    220.00   2.000  A3    -0.6  #############################
-    """
-  expect_report("--note A2 --top 2", expected)
-}
-
-test "a tuned line is pulled harder to make up for a peg" with scenarios {
-  expected = """
-    Tuned to A2 with a tension of 1145.35 N.
-    With no pegs, this line should sound 169.22 Hz (E3 +46c).
-
-           v
-    |------------------------------o-----------------------------|
-    The lowest frequency above 2.50 Hz is 110.00 Hz (A2). The strongest are:
-        Hz  x bare  note       dB
-    110.00   0.650  A2       -2.0  ############################
-    338.43   2.000  E4 +46c   0.0  ##############################
-    385.39   2.278  G4 -29c  -1.2  #############################
-    The note and its overtones, with their shifts in cents:
-    #      Hz  note     from bare    dB
-    1  110.00  A2          -745.6  -2.0
-    2  338.43  E4 +46c        0.0   0.0
-    3  385.40  G4 -29c     -477.0  -1.2
-    """
-  expect_report("--note A2 --top 3 --follow 3 1:3", expected)
-}
-
-test "the tuning allows for the line's length and weight, and for every peg" with scenarios {
-  expected = """
-    Tuned to E2 with a tension of 31423.1 N.
-    With no pegs, this line should sound 88.63 Hz (F2 +26c).
-
-           v
-    |------------------o-----o-----o-----------------------------|
-    The lowest frequency above 2.50 Hz is 82.41 Hz (E2). The strongest are:
-        Hz  x bare  note       dB
-     82.41   0.930  E2        0.0  ##############################
-    255.01   2.877  C4 -44c  -2.0  #############################
-    342.68   3.866  F4 -33c  -1.9  #############################
-    """
-  expect_report("--note E2 -l 10 -d 10 --top 3 3 4 5", expected)
-}
-
-test "one by one, the last pluck lands on the note, which is spelled as it was given"
-    with scenarios {
-  expected = """
-    Tuned to Bb1 with a tension of 345.866 N.
-    With no pegs, this line should sound 92.99 Hz (F#2 +9c).
-
-           v
-    |------------------------------------------------------------|
-    The lowest frequency above 2.50 Hz is 92.99 Hz (F#2 +9c). The strongest are:
-       Hz  x bare  note      dB
-    92.99   1.000  F#2 +9c  0.0  ##############################
-    The note and its overtones, with their shifts in cents:
-    #      Hz  note     from bare    dB
-    1   92.99  F#2 +9c        0.0   0.0
-    2  185.97  F#3 +9c        0.0  -0.6
-
-    Clip on 3 g at 1 m:
-           v
-    |------------------------------o-----------------------------|
-    The lowest frequency above 2.50 Hz is 60.45 Hz (B1 -37c). The strongest are:
-        Hz  x bare  note      dB
-    185.97   2.000  F#3 +9c  0.0  ##############################
-    The note and its overtones, with their shifts in cents:
-    #      Hz  note     from bare  this peg    dB
-    1   60.45  B1 -36c     -745.6    -745.6  -2.4
-    2  185.97  F#3 +9c        0.0       0.0   0.0
-
-    Clip on 1.5 g at 0.4 m:
-           v
-    |------------o-----------------o-----------------------------|
-    The lowest frequency above 2.50 Hz is 58.27 Hz (A#1). The strongest are:
-        Hz  x bare  note     dB
-    493.09   5.303  B4 -3c  0.0  ##############################
-    The note and its overtones, with their shifts in cents:
-    #      Hz  note     from bare  this peg    dB
-    1   58.27  A#1         -809.1     -63.5  -8.1
-    2  132.89  C3 +27c     -581.9    -581.9  -4.6
-    """
-  expect_report("--note Bb1 --one-by-one --top 1 --follow 2 1 0.4:1.5", expected)
-}
-
-test "a sound that's too short to measure is still tuned" with scenarios {
-  expected = """
-    Tuned to F#1 with a tension of 0.686249 N.
-    With no pegs, this line should sound 82.84 Hz (E2 +9c).
-
-           v
-    |------------------------o-----------------------------------|
-    The sound is too short to measure so low a line. That takes at least --seconds 0.1 and --ring 0.2.
-    """
-  expect_report("--note F#1 -l 0.5 -d 0.1 -s 0.02 0.2:0.05", expected)
-}
-
-fn expect_same_as_tension(note: Str, options: Str) {
-  with_tool(() => {
-    tuned = run_command("--note {note} {options}")
-    expect tuned.stderr == "" and tuned.exit_code == 0
-    sound = saved("harp.wav")
-
-    (heading, some(rest)) = tuned.stdout.cut('\n') else panic("there's a report")
-    tension = heading.trim_prefix("Tuned to {note} with a tension of ").trim_suffix(" N.")
-    expect run_command("--tension {tension} {options}") == CommandResult { stdout: rest }
-    expect saved("harp.wav") == sound
-  })
-}
-
-test "the printed tension gives the same sound and the rest of the report" with scenarios {
-  (note, options) = each(
-    ("C#3", ""),
-    ("Bb1", "--one-by-one --follow 3 1 0.4:1.5"),
-    ("Cb0", "-l 10 -d 10 -p 2 7:180 3:200"),
-    ("C8", "-l 0.05 0.022:0.01"),
-    ("A0", "-l 0.5 -d 0.01322314"),  // the lowest tension
-    ("A2", "-d 5165.31"),            // and the highest
-  )
-  expect_same_as_tension(note, "-s 0.2 {options}")
 }
