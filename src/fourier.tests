@@ -8,7 +8,7 @@ fn plain_power(samples: [F64], cycles: Int, size: Size) -> F64 {
   real * real + imaginary * imaginary
 }
 
-test "it matches the plain transform, and visits each bin once" (numbers: List<i8>) {
+test "the fast transform matches the plain one, and visits each bin once" (numbers: List<i8>) {
   size = each(16, 32, 64, 512)
   samples = numbers.first_items(size).map(number => F64(number))
   var signal = Signal(samples.size, size), bins = List<Bin>()

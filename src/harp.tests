@@ -48,7 +48,7 @@ test "a bare line sounds its predicted pitch, to a tenth of a cent" (
   check_pitch(1000 * length, F64(tension), F64(density), at, ring: 4.0)
 }
 
-test "so does a line of any length, tension and weight, at any ring time" (at: Percent) {
+test "any bare line sounds its predicted pitch, at any ring time" (at: Percent) {
   set_time_limit(120s)
 
   line = drawn.bare_line()
@@ -214,7 +214,7 @@ test "on any line, the energy falls by 60 dB in each ring time, and no sample ha
   }
 }
 
-// With the test above, this is why no sample can be louder than `loudest_possible`.
+// No sample has more than the energy, so this is why none can be louder than `loudest_possible`.
 test "the loudest possible sample allows for nine times the most that the energy could give" (
   count: PegCount,
   after: u32,
@@ -308,7 +308,7 @@ test "every sample is exactly the plain simulation's" (
   check_same_as_plain(line, position, ring, 1000)
 }
 
-test "that holds for any number of pegs, with even the shortest stretches" {
+test "with any number of pegs and the shortest stretches, every sample is the plain simulation's" {
   for count in 0..=65 {
     for gap in [19, 29] {
       line = pegged(List.filled_by(count, i => (gap * (i + 1) + i * i % (gap - 18), F64(i % 6))))
@@ -318,7 +318,7 @@ test "that holds for any number of pegs, with even the shortest stretches" {
   }
 }
 
-test "and on any line" (count: PegCount) {
+test "on any line, every sample is exactly the plain simulation's" (count: PegCount) {
   line = drawn.pegged_line(count)
 
   // A wave has time to cross the line, so that every peg is heard.

@@ -24,7 +24,7 @@ test "a weightless peg lets both waves pass" {
   for _ in 0..3 { expect junction.scatter(waves) == waves }
 }
 
-test "a very heavy peg reflects them upside down, as a post does" {
+test "a very heavy peg reflects both waves upside down, as a post does" {
   var junction = Junction(1e12)
   leaving = junction.scatter(Waves { rightward: 3.0, leftward: -0.5 })
   expect leaving.leftward.is_near(-3.0, 1e-9) and leaving.rightward.is_near(0.5, 1e-9)

@@ -65,7 +65,7 @@ test "a recording that's cut short fades to silence" {
   expect levels.last_items(10).any(level => level != 0)
 }
 
-test "the size of the blocks makes no difference" {
+test "the size of the blocks makes no difference to a recording" {
   harp = pluck(Line(2_000_000, 484.0, 2.5), 1_900_000, 4.0)
   count = each(99, 100, 101, 3000)
   expect bytes_of(harp, count, block_size) == bytes_of(harp, count, usual_block_size)
@@ -88,12 +88,12 @@ test "every byte is the plain recording's" (pegs: List<Peg>, position: Position)
 
 type FewPegs = Int where 0 <= it <= 8
 
-test "and on any line" (count: FewPegs) {
+test "on any line, every byte is the plain recording's" (count: FewPegs) {
   line = drawn.pegged_line(count)
   check_same_as_plain(line, drawn.position(line))
 }
 
-test "that holds on the shortest and longest lines, and for a pluck beside a post" {
+test "on the shortest and longest lines, even plucked by a post, every byte is the plain recording's" {
   length = each(44_000, 220_000_000)
   check_same_as_plain(Line(length, 484.0, 2.5), each(1, length / 2, length - 1))
 }

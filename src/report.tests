@@ -151,7 +151,7 @@ test "on any line, the lowest frequency is only said to be so above the mode bef
 
 // A tonne near the middle puts the modes in pairs, which are drawn to be on both sides of a cent
 // and of 0.01 Hz apart.
-test "that holds whichever modes the sound misses, and however close together they are" (
+test "the lowest frequency denies no mode, whichever the sound misses and however close they are" (
   count: Dozen,
 ) {
   var line = drawn.pegged_line(if Sim.below(2) == 0 { 0 } else { count })

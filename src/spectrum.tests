@@ -70,6 +70,6 @@ test "a pluck has the peaks that the plain transform finds" (
   check_same_as_plain(plain.sound(line, position, 4.0, count))
 }
 
-test "so does the longest sound that's measured" {
+test "the longest sound that's measured has the peaks that the plain transform finds" {
   check_same_as_plain(plain.sound(Line(2_000_000, 484.0, 2.5), 130_000, 1000.0, 1 << 19))
 }

@@ -47,13 +47,13 @@ test "a wave takes exactly the delay to cross, even between samples" (delay: Del
   expect (phase_error / radians_per_sample(pitch)).abs() < 1e-6
 }
 
-test "the two directions act alike, and don't mix" (delay: Delay) {
+test "a stretch's two directions act alike, and don't mix" (delay: Delay) {
   for waves in clicks_through(Stretch(delay, 110.0, Damping(1.0, 110.0)), 400) {
     expect (waves.leftward + 2.0 * waves.rightward).abs() < 1e-90
   }
 }
 
-test "the loss depends on the length, and not on where the tap falls" {
+test "a stretch's loss depends on its length, and not on where the tap falls" {
   delay = 20.0 + F64(each(0..10)) / 10.0
   arrivals = clicks_through(Stretch(delay, 220.0, Damping(1.0, 220.0)), 200)
 

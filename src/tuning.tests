@@ -5,7 +5,7 @@ import ./theory { IdealString }
 fn named(name: Str) -> Note { Note.read(name) else panic("{name} is refused") }
 
 // The peg takes the note down to where x tan x = 1, so the tension is 484 / (0.8603336 / (pi/2))².
-test "tensions that are worked by hand" {
+test "the tension for a note is what was worked out by hand" {
   expect tension_for(named("A2"), 2_000_000, 2.5, []) == 484.0
   expect tension_for(named("A3"), 2_000_000, 2.5, []) == 1936.0
 
@@ -22,7 +22,7 @@ test "a tension of any size is rounded to six figures" {
 }
 
 // These take exactly 1.890625 N and 0.1334025 N.
-test "a half goes up" {
+test "a tension that's halfway between two roundings goes up" {
   expect tension_for(named("A0"), 500_000, 2.5, []) == 1.890_63
   expect tension_for(named("A0"), 700_000, 0.09, []) == 0.133_403
   expect to_six_figures(F64(1.890_625).nextafter(0.0)) == 1.890_63

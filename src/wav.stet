@@ -67,7 +67,7 @@ inline fn level_of(sample: F64, gain: F64) -> F64 { 32_767.0 * (sample * gain) }
 inline fn fits(level: F64) -> Bool { level.abs() < 32_767.5 }
 inline fn code_of(level: F64) -> u16 { u16.wrap((level + rounder).bits()) }
 
-test "the format, worked by hand" {
+test "a WAV file has the bytes that were worked out by hand" {
   expect header(2) == concat([
     "RIFF",
     [40, 0, 0, 0],

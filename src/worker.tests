@@ -29,7 +29,7 @@ test "however the workers take turns, the file is the header and then each plain
   check_same_as_plain(Line(2_000_000, 484.0, 2.5), settings, core_count: each(1, 2, 3, 6))
 }
 
-test "that holds when a pluck's first block is put twice, and its last is short" {
+test "the file has each plain recording when a pluck's first block is put twice and its last is short" {
   line = Line(200_000_000, 484.0, 2.5)
   settings = Settings { position: 190_000_000, ring: 1000.0, sample_count: 23_001, top: 1 }
   sound = plain.sound(line, settings.position, settings.ring, settings.sample_count)
