@@ -62,10 +62,30 @@ test "--one-by-one plays the bare line, and then adds each peg in the order give
   })
 }
 
-test "a file that can't be saved is reported" with scenarios {
+test "--out says where the sound is saved, and harp.wav is then left alone" with scenarios {
+  expected = """
+    With no pegs, this line should sound 110.00 Hz (A2).
+
+                                   v
+    |------------------------------o-----------------------------|
+    The lowest frequency above 2.50 Hz is 79.99 Hz (D#2 +48c). The strongest are:
+        Hz  x bare  note         dB
+     79.99   0.727  D#2 +48c    0.0  ##############################
+    261.33   2.376  C4 -2c    -13.4  #######################
+    """
+  with_tool(() => {
+    expect run_command("-p 1 --top 2 -o plucked.wav 1:2")
+      == CommandResult { stdout: "{expected}\n\nSaved the sound in plucked.wav.\n" }
+    expect saved("plucked.wav").size == 44 + 4 * 96_000
+    expect read_file("harp.wav") == "the old sound"
+  })
+}
+
+test "a file that can't be saved is reported, and nothing is saved" with scenarios {
   with_tool(() => {
     expect run_command("-s 0.1 -o missing/a.wav")
       == CommandResult { exit_code: 1, stderr: "harp: \"missing/a.wav\": no such file or folder\n" }
+    expect read_file_bytes("missing/a.wav") is none and read_file("harp.wav") == "the old sound"
   })
 }
 

@@ -131,3 +131,17 @@ test "the tension that --note prints gives --tension the same sound and report" 
   )
   expect_same_as_tension(note, "-s 0.2 {options}")
 }
+
+test "--note Cb4 is tuned to B3, and keeps its spelling" with scenarios {
+  expected = """
+    Tuned to Cb4 with a tension of 2439.21 N.
+    With no pegs, this line should sound 246.94 Hz (B3).
+
+           v
+    |------------------------------------------------------------|
+    The lowest frequency above 2.50 Hz is 246.94 Hz (B3). The strongest are:
+        Hz  x bare  note   dB
+    246.94   1.000  B3    0.0  ##############################
+    """
+  expect_report("--note Cb4 --top 1", expected)
+}

@@ -62,6 +62,14 @@ test "what can't be modeled is refused, and the old sound is kept" with scenario
   }
 }
 
+test "pegs that are a micrometer too close together are refused" with scenarios {
+  expect_refusal(
+    "1 1.018999",
+    "the pegs at 1 m and 1.018999 m are too close together to model: "
+      + "on this line they need a gap of 0.019 m",
+  )
+}
+
 // Waves run along these at 120 m/s, so two samples are 5 mm, and 12 mm of line sounds 5,000 Hz.
 test "a line or a gap that's exactly at its limit is accepted" with scenarios {
   with_tool(() => {
@@ -101,7 +109,9 @@ test "--note is refused with --tension, even the usual one" with scenarios {
 }
 
 test "--note is refused with --tension, even a bad one" with scenarios {
-  for tension in ["--tension 0", "--tension=2e6", "-t -5", "-t0", "-t nan", "-t tight", "-t"] {
+  for tension in [
+    "--tension 0", "--tension=2e6", "-t 0", "-t -5", "-t0", "-t nan", "-t tight", "-t",
+  ] {
     expect_refusal("--note A2 {tension}", clash)
     expect_refusal("{tension} --note=A2", clash)
   }
@@ -178,6 +188,26 @@ test "with --note, a line and its pegs aren't held to the usual tension's limits
     for options in ["1:0.1 1.01:0.1", "-l 1000 -d 0.1", "-l 0.01 -d 100"] {
       result = run_command("--note A0 -s 0.01 {options}")
       expect result.stderr == "" and result.exit_code == 0
+    }
+  })
+}
+
+// Several mistakes at once
+
+// Each command mends the mistake that the one before it was refused for.
+test "a command with several mistakes is refused for them in a fixed order" with scenarios {
+  with_tool(() => {
+    for (command, reason) in [
+      ("--note A8 -t 484 -l 0.5 -d 10000 -p 3 0.001 2.5", "can't be given with --tension"),
+      ("--note A8 -l 0.5 -d 10000 -p 3 0.001 2.5", "past the end of the line"),
+      ("--note A8 -l 0.5 -d 10000 -p 3 0.001", "takes a tension of"),
+      ("--note A8 -l 0.5 -p 3 0.001", "would sound at"),
+      ("--note A2 -l 0.5 -p 3 0.001", "--pluck must be between the posts"),
+      ("--note A2 -l 0.5 0.001", "too close to a post"),
+      ("--note A2 -l 0.5 0.1", "longer than the 12 hours"),
+    ] {
+      result = run_command("--one-by-one -s 23000 {command}")
+      expect result.exit_code == 2 and result.stderr.contains(reason)
     }
   })
 }

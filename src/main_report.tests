@@ -117,3 +117,45 @@ test "if no frequency is found, the report doesn't say that there's none" with s
     expected,
   )
 }
+
+test "weightless pegs at the smallest gaps are drawn, and leave the harmonics alone"
+    with scenarios {
+  expected = """
+    With no pegs, this line should sound 110.00 Hz (A2).
+
+           v
+    |oo---------------------------------------------------------o|
+    The lowest frequency above 2.50 Hz is 110.00 Hz (A2). The strongest are:
+        Hz  x bare  note    dB
+    110.00   1.000  A2     0.0  ##############################
+    220.00   2.000  A3    -0.6  #############################
+    """
+  expect_report("--top 2 1.981:0 0.038:0 0.019:0", expected)
+}
+
+test "one by one, each pluck's report names the new peg and draws those so far" with scenarios {
+  expected = """
+    With no pegs, this line should sound 110.00 Hz (A2).
+
+                          v
+    |------------------------------------------------------------|
+    The lowest frequency above 2.50 Hz is 110.00 Hz (A2). The strongest are:
+        Hz  x bare  note   dB
+    110.00   1.000  A2    0.0  ##############################
+
+    Clip on 5 g at 1.2 m:
+                          v
+    |------------------------------------o-----------------------|
+    The lowest frequency above 2.50 Hz is 61.41 Hz (B1 -9c). The strongest are:
+        Hz  x bare  note      dB
+    192.62   1.751  G3 -30c  0.0  ##############################
+
+    Clip on 3 g at 0.5 m:
+                          v
+    |---------------o--------------------o-----------------------|
+    The lowest frequency above 2.50 Hz is 57.64 Hz (A#1 -19c). The strongest are:
+       Hz  x bare  note       dB
+    57.64   0.524  A#1 -19c  0.0  ##############################
+    """
+  expect_report("--one-by-one -p 0.7 --top 1 1.2:5 0.5", expected)
+}
