@@ -3,8 +3,9 @@ import unicode
 import ./damping { RingSeconds }
 import ./line { Line, Peg }
 import ./modes { Modes }
+import ./note { note_name }
 import ./overtones { RealString }
-import ./report { Measurement, note_name, tenths }
+import ./report { Measurement, tenths }
 
 pub type FollowCount = Int where 1 <= it <= 100
 

@@ -1,5 +1,3 @@
-import ./report { note_name }
-
 fn hertz_of(name: Str) -> F64 { (Note.read(name) else panic("{name} is refused")).hertz() }
 
 test "notes have the textbook's frequencies" {
@@ -29,7 +27,7 @@ test "every note keeps its spelling, and is where the report puts its letter" {
   }
 }
 
-test "any other spelling is refused" {
+test "what isn't spelled as a note is refused" {
   for name in ["", "A", "2", "A#", "Ab", "b2", "#2", "H2", "a2", "bb2", "AB2", "A2#", "110"] {
     expect Note.read(name) is none
   }
@@ -39,4 +37,14 @@ test "any other spelling is refused" {
   ] {
     expect Note.read(name) is none
   }
+}
+
+test "a frequency is named by its nearest note, and how many cents it's off" {
+  expect note_name(440.0) == "A4"
+  expect note_name(261.63) == "C4"
+  expect note_name(246.94) == "B3"
+  expect note_name(550.0) == "C#5 -14c"
+  expect note_name(330.0) == "E4 +2c"
+  expect note_name(16.35) == "C0"
+  expect note_name(15.0) == "below hearing"
 }

@@ -4,7 +4,7 @@ import ./damping { RingSeconds }
 import ./harp { Harp }
 import ./line { Line, Micrometers, Peg, meters, sample_rate }
 import ./modes { Modes, cent, is_within_a_cent }
-import ./note { Note }
+import ./note { Note, note_name }
 import ./spectrum { Listener, Peak, faintest_level }
 
 // With fewer periods than this, neighboring harmonics blur into peaks that aren't really there.
@@ -169,17 +169,3 @@ fn row(peak: Peak, bare_pitch: F64) -> List<Text> {
 
 // Adding zero turns -0.0 into 0.0.
 pub fn tenths(number: F64) -> Text { (number.round_to(1) + 0.0).to_fixed(1) }
-
-const note_names: List<Text> = ["C", "C#", "D", "D#", "E", "F", "F#", "G", "G#", "A", "A#", "B"]
-
-// The nearest note in equal temperament, and how many cents sharp or flat of it the frequency is.
-pub fn note_name(hertz: F64) -> Text {
-  // A4 is 440 Hz, and 57 semitones above C0, which is about the lowest note that anyone can hear.
-  above_c0 = (5700.0 + 1200.0 * (hertz / 440.0).log2()).round().to_int() else panic("no frequency")
-  semitones = (above_c0 + 50).floor_div(100)
-  if semitones < 0 { return "below hearing" }
-
-  name = "{note_names[semitones % 12]}{semitones / 12}"
-  cents = above_c0 - 100 * semitones
-  if cents == 0 { name } else if cents > 0 { "{name} +{cents}c" } else { "{name} {cents}c" }
-}

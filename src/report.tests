@@ -14,16 +14,6 @@ fn table_for(line: Line, ring: RingSeconds, take sound: Listener, count: Int) ->
   frequencies(line, measure(line, ring, edit sound), count)
 }
 
-test "notes are named" {
-  expect note_name(440.0) == "A4"
-  expect note_name(261.63) == "C4"
-  expect note_name(246.94) == "B3"
-  expect note_name(550.0) == "C#5 -14c"
-  expect note_name(330.0) == "E4 +2c"
-  expect note_name(16.35) == "C0"
-  expect note_name(15.0) == "below hearing"
-}
-
 test "the picture has room for a peg or a pluck at either end" {
   var line = Line(2_000_000, 484.0, 2.5)
   for position in [19_000, 1_000_000, 1_981_000] { line.clip(Peg { position, weight: 3.0 }) }
