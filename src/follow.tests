@@ -1,7 +1,7 @@
 import sim
 import ./drawn
-import ./harp
 import ./line { Micrometers, sample_rate }
+import ./listening { start_of }
 import ./theory { ideal }
 import ./spectrum
 
@@ -65,8 +65,7 @@ test "a note that's a tiny fraction of a hertz is still true" {
 }
 
 fn measure_pluck(line: Line, position: Micrometers, ring: RingSeconds, size: Size) -> Measurement? {
-  var sound = report.listener(size, ring)
-  report.listen(edit sound, harp.pluck(line, position, ring))
+  var sound = start_of(line, position, ring, size)
   report.measure(line, ring, edit sound)
 }
 

@@ -1,7 +1,6 @@
-// Listens to a pluck, and describes the line and its strongest frequencies.
+// Describes the line and its strongest frequencies.
 import unicode
 import ./damping { RingSeconds }
-import ./harp { Harp }
 import ./line { Line, Micrometers, Peg, meters, sample_rate }
 import ./modes { Modes, cent, is_within_a_cent }
 import ./note { Note, note_name }
@@ -9,24 +8,6 @@ import ./spectrum { Listener, Peak, faintest_level }
 
 // With fewer periods than this, neighboring harmonics blur into peaks that aren't really there.
 const fewest_periods = 8.0
-
-// About 11 seconds, which is enough for the lowest line.
-const longest_listen = 1 << 19
-
-// Listens to the start of the sound, up to where it has fallen by 30 dB. Any more would mostly
-// measure which overtones last longest.
-pub fn listener(sample_count: Size, ring: RingSeconds) -> Listener {
-  half_ring = (ring * F64(sample_rate) / 2.0).ceil().to_int() else panic("RingSeconds is in range")
-  Listener(min(min(sample_count, half_ring), longest_listen))
-}
-
-pub fn listen(edit sound: Listener, take harp: Harp) {
-  var block = [0.0; 1024]
-  while not sound.has_heard_enough() {
-    harp.play(edit block)
-    sound.hear(block)
-  }
-}
 
 pub fn tuning(note: Note, line: Line) -> Text {
   "Tuned to {note} with a tension of {line.tension.without_exponent()} N.\n"

@@ -1,14 +1,8 @@
 import sim
 import ./drawn
-import ./harp { pluck }
+import ./listening { longest_listen, start_of }
 import ./modes { exact_hertz }
 import ./theory { ideal }
-
-fn start_of(take harp: Harp, sample_count: Size, ring: RingSeconds) -> Listener {
-  var heard = listener(sample_count, ring)
-  listen(edit heard, harp)
-  heard
-}
 
 fn table_for(line: Line, ring: RingSeconds, take sound: Listener, count: Int) -> Text {
   frequencies(line, measure(line, ring, edit sound), count)
@@ -32,7 +26,7 @@ test "the shortest sound that's measured gives the pitch within a cent, and only
 ) {
   line = Line(length, 484.0, 2.5)
   ring = 2.0 * fewest_periods / line.bare_pitch()
-  var sound = start_of(pluck(line, length * at / 100, ring), 1 << 30, ring)
+  var sound = start_of(line, length * at / 100, ring, 1 << 30)
   peaks = sound.peaks()
   expect (1200.0 * (peaks[0].hertz / line.bare_pitch()).log2()).abs() < 1.0
   for i, peak in peaks {
@@ -61,7 +55,7 @@ fn crowded_pluck(count: Dozen) -> (Line, RingSeconds, Listener) {
   seconds = min(drawn.between(8.1, 40.0) / line.bare_pitch(), 10.0)
   ring = drawn.ring(2.0 * seconds)
   sample_count = (seconds * F64(sample_rate)).ceil().to_int() else panic("it's ten seconds at most")
-  (line, ring, start_of(pluck(line, drawn.position(line), ring), sample_count, ring))
+  (line, ring, start_of(line, drawn.position(line), ring, sample_count))
 }
 
 test "on any line, the report lists only modes, each once, and has one for every peak" (
@@ -167,14 +161,14 @@ test "a longer sound has nothing strong where a short one's report says that the
   at: Percent,
 ) {
   line = drawn.with_pegs(Line(2_000_000, 484.0, 2.5), count, 5.0, 50.0)
-  harp = pluck(line, 20_000 * at, 1000.0)
-  text = table_for(line, 1000.0, start_of(harp, 4800, 1000.0), 1)
+  position = 20_000 * at
+  text = table_for(line, 1000.0, start_of(line, position, 1000.0, 4800), 1)
   if text.starts_with("No frequency could be picked out") { return }
 
   figures = text.words().filter_map(word => word.to_float())
   (floor, lowest) = (figures[0], figures[1])
 
-  var longer = start_of(harp, 48_000, 1000.0)
+  var longer = start_of(line, position, 1000.0, 48_000)
   for peak in longer.peaks() {
     expect peak.level < -30.0 or not (floor + 0.1 < peak.hertz < lowest - 40.0)
   }
@@ -184,18 +178,17 @@ test "a shorter table has the strongest rows of a longer one" {
   var line = Line(10_000_000, 100.0, 10.0)
   line.clip(Peg { position: 3_750_000, weight: 20.0 })
   line.clip(Peg { position: 4_500_000, weight: 500.0 })
-  sound = start_of(pluck(line, 2_750_000, 4.0), 96_000, 4.0)
+  sound = start_of(line, 2_750_000, 4.0, 96_000)
   expect listed_in(table_for(line, 4.0, sound, 1000)).first_items(3) == [9.16, 9.88, 16.59]
   expect listed_in(table_for(line, 4.0, sound, 3)) == [9.88, 27.94, 40.77]
 }
 
 test "a sound that's too short gets advice that works, in place of a table" {
   line = Line(44_000_000, 484.0, 2.5)
-  harp = pluck(line, 4_400_000, 3.2)
-  expect table_for(line, 3.2, start_of(harp, 76_799, 3.2), 1)
+  expect table_for(line, 3.2, start_of(line, 4_400_000, 3.2, 76_799), 1)
     == "The sound is too short to measure so low a line. That takes at least "
       + "--seconds 1.6 and --ring 3.2.\n"
-  expect table_for(line, 3.2, start_of(harp, 76_800, 3.2), 1)
+  expect table_for(line, 3.2, start_of(line, 4_400_000, 3.2, 76_800), 1)
     .contains("5.00   1.000  below hearing")
 }
 

@@ -4,6 +4,7 @@ import ./damping { RingSeconds }
 import ./follow { FollowCount }
 import ./harp
 import ./line { Micrometers }
+import ./listening
 import ./output { Abandoned, Pieces }
 import ./recording
 import ./report
@@ -71,7 +72,7 @@ fn work(settings: Settings) {
   while Plucks.next() is some((pluck, duty)) {
     if duty.reports {
       if listener.size == 0 {
-        listener = report.listener(settings.sample_count, settings.ring)
+        listener = listening.listener(settings.sample_count, settings.ring)
       }
 
       listener.restart()
@@ -86,7 +87,7 @@ fn work(settings: Settings) {
         hear: block => listener.hear(block),  // It ignores these unless it was restarted.
       )
     } else {
-      report.listen(edit listener, plucked)
+      listening.listen(edit listener, plucked)
     }
 
     if duty.reports {
