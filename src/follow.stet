@@ -2,10 +2,11 @@
 import unicode
 import ./damping { RingSeconds }
 import ./line { Line, Peg }
+import ./measurement { Measurement }
 import ./modes { Modes }
 import ./note { note_name }
 import ./overtones { RealString }
-import ./report { Measurement, tenths }
+import ./report { tenths }
 
 pub type FollowCount = Int where 1 <= it <= 100
 
@@ -111,8 +112,8 @@ fn loudnesses(frequencies: [F64], measurement: Measurement?) -> List<Loudness> {
   tones = measured.tones_by_number(count)
   List.filled_by(count, i => {
     hertz = frequencies[i]
-    if hertz < measured.floor() { return :too_low }
-    if has_neighbor_within(frequencies, i, measured.blur()) { return :blurred }
+    if hertz < measured.lowest_measurable() { return :too_low }
+    if has_neighbor_within(frequencies, i, measured.smallest_clear_gap()) { return :blurred }
     if tones.get(i + 1) is some(tone) { return :level(tone.level) }
     if has_neighbor_within(frequencies, i, measured.hiding_gap()) { :blurred } else { :faint }
   })

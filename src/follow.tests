@@ -2,6 +2,7 @@ import sim
 import ./drawn
 import ./line { Micrometers, sample_rate }
 import ./listening { start_of }
+import ./report
 import ./theory { ideal }
 import ./spectrum
 
@@ -66,7 +67,7 @@ test "a note that's a tiny fraction of a hertz is still true" {
 
 fn measure_pluck(line: Line, position: Micrometers, ring: RingSeconds, size: Size) -> Measurement? {
   var sound = start_of(line, position, ring, size)
-  report.measure(line, ring, edit sound)
+  measurement.measure(line, ring, edit sound)
 }
 
 fn last_cells(text: Str) -> List<Text> { rows_in(text).map(row => row[row.size - 1]) }
@@ -84,12 +85,12 @@ test "a silent overtone doesn't get the level of one that's under a cent away" {
 test "if nothing stands out, what could be measured is faint" {
   line = usual_line([Peg { position: 1_000_000, weight: 50.0 }])
   var silence = spectrum.Listener.of(List.filled(4800, 0.0))
-  expect last_cells(overtones(line, none, 4.0, report.measure(line, 4.0, edit silence), 3))
+  expect last_cells(overtones(line, none, 4.0, measurement.measure(line, 4.0, edit silence), 3))
     == ["too low", "blurred", "blurred"]
 
   bare = usual_line([])
   silence = spectrum.Listener.of(List.filled(4800, 0.0))
-  expect last_cells(overtones(bare, none, 4.0, report.measure(bare, 4.0, edit silence), 2))
+  expect last_cells(overtones(bare, none, 4.0, measurement.measure(bare, 4.0, edit silence), 2))
     == ["faint", "faint"]
 }
 
@@ -164,7 +165,7 @@ test "on any line, a row is only faint if every other number is five cycles away
   size = drawn_size(line)
   seconds = F64(size) / F64(sample_rate)
   var silence = spectrum.Listener.of(List.filled(size, 0.0))
-  measured = report.measure(line, 1000.0, edit silence)
+  measured = measurement.measure(line, 1000.0, edit silence)
 
   real = List.filled_by(count + 1, i => ideal(line).mode(i + 1))
   for i, cell in last_cells(overtones(line, none, 1000.0, measured, count)) {

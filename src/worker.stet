@@ -5,6 +5,7 @@ import ./follow { FollowCount }
 import ./harp
 import ./line { Micrometers }
 import ./listening
+import ./measurement
 import ./output { Abandoned, Pieces }
 import ./recording
 import ./report
@@ -99,7 +100,7 @@ fn work(settings: Settings) {
 }
 
 fn describe(pluck: Pluck, edit sound: Listener, settings: Settings) -> Text {
-  measured = report.measure(pluck.line, settings.ring, edit sound)
+  measured = measurement.measure(pluck.line, settings.ring, edit sound)
   var text = "\n"
   if pluck.newest is some(peg) { text.add(report.clipping(peg)) }
   text.add(report.picture(pluck.line, settings.position))
