@@ -5,7 +5,7 @@ import ./line { Line, Peg }
 import ./measurement { Measurement }
 import ./modes { Modes }
 import ./note { note_name }
-import ./overtones { RealString }
+import ./real_string { RealString }
 import ./report { tenths }
 
 pub type FollowCount = Int where 1 <= it <= 100

@@ -1,7 +1,7 @@
 // Works out the tension that puts a line, with its pegs on, at a note.
 import ./line { GramsPerMeter, Micrometers, Newtons, Peg, Refusal, meters, rounding }
 import ./note { Note }
-import ./overtones { RealString }
+import ./real_string { RealString }
 
 pub data OutOfReach { note: Note, tension: F64 }
 
