@@ -1,93 +1,95 @@
-// Describes what the pegs have done to the note and to each overtone, by number.
-import unicode
+// Works out what the pegs have done to the note and to each overtone, by number.
 import ./damping { RingSeconds }
 import ./line { Line, Peg }
 import ./measurement { Measurement }
 import ./modes { Modes }
-import ./note { note_name }
 import ./real_string { RealString }
-import ./report { tenths }
 
 pub type FollowCount = Int where 1 <= it <= 100
 
 // The table ends where the simulated line is further than this from a real string.
 const most_drift_in_cents = 5.0
 
+// It ends early if the sound isn't true to a real string at the number after its last row.
+pub data FollowTable { rows: List<FollowRow>, ends_early: Bool }
+
+// The shifts are in cents.
+pub data FollowRow {
+  number: Int,
+  hertz: F64,
+  shift_from_bare: F64,
+  newest_peg_shift: F64?,
+  loudness: Loudness,
+}
+
+pub type Loudness = too_low | blurred | level(F64) | faint
+
+// One of a real string's frequencies, which is this multiple of the bare pitch.
+data Frequency { multiple: F64, hertz: F64 }
+
+fn Frequency.new(string: RealString, bare_pitch: F64, number: Int) -> Frequency {
+  multiple = string.multiple(number)
+  Frequency { multiple, hertz: multiple * bare_pitch }
+}
+
 // `newest` is the peg that was just clipped on, if they're being added one by one.
-pub fn overtones(
+pub fn table_for(
   line: Line,
   newest: Peg?,
   ring: RingSeconds,
   measured: Measurement?,
   count: FollowCount,
-) -> Text {
-  // The number after the last row can blur it.
+) -> FollowTable {
   string = RealString(line.length, line.density, line.pegs)
-  multiples = List.filled_by(count + 1, i => string.multiple(i + 1))
-  frequencies = multiples.map(multiple => multiple * line.bare_pitch())
+  var frequencies = List.filled_by(count, i => Frequency(string, line.bare_pitch(), i + 1))
+  frequencies.truncate(true_count(Modes(line, ring), frequencies))
+  if frequencies.is_empty() { return FollowTable { rows: [], ends_early: true } }
 
-  row_count = true_count(Modes(line, ring), frequencies[..count])
-  ending = if row_count == count {
-    ""
-  } else {
-    "From number {row_count + 1} on, the sound isn't true to a real line.\n"
+  beyond = Frequency(string, line.bare_pitch(), frequencies.size + 1)
+  before = newest.map(peg => string_without(line, peg))
+  var rows = List<FollowRow>()
+  for i, loudness in loudnesses(frequencies, beyond, measured) {
+    (number, frequency) = (i + 1, frequencies[i])
+    rows.push(FollowRow {
+      number,
+      hertz: frequency.hertz,
+      shift_from_bare: shift(F64(number), frequency.multiple),
+      newest_peg_shift: before.map(earlier => shift(earlier.multiple(number), frequency.multiple)),
+      loudness,
+    })
   }
 
-  if row_count == 0 { return ending }
-
-  before = newest.map(peg => {
-    others = line.pegs.filter(other => other.position != peg.position)
-    RealString(line.length, line.density, others)
-  })
-
-  var rows: List<List<Text>> = [["#", "Hz", "note", "from bare", "dB"]]
-  if before is not none { rows[0].insert(4, "this peg") }
-  for i, loudness in loudnesses(frequencies[..row_count + 1], measured) {
-    (number, hertz) = (i + 1, frequencies[i])
-    var row: List<Text> = ["{number}", hertz.to_fixed(2), note_name(hertz)]
-    row.push(shift(F64(number), multiples[i]))
-    if before is some(earlier) { row.push(shift(earlier.multiple(number), multiples[i])) }
-    row.push("{loudness}")
-    rows.push(row)
-  }
-
-  "The note and its overtones, with their shifts in cents:\n"
-    + unicode.format_table(rows, [:right, :right, :left, :right, :right, :right])
-    + ending
+  FollowTable { rows, ends_early: frequencies.size < count }
 }
 
-// How many of a real string's frequencies the simulated line bears out, from the lowest up.
-fn true_count(modes: Modes, frequencies: [F64]) -> Size {
-  claim result <= frequencies.size
-  claim every i in 0..result { modes.is_near(i + 1, frequencies[i], 5.0) }
-  claim result == frequencies.size or not modes.is_near(result + 1, frequencies[result], 5.0)
+fn string_without(line: Line, peg: Peg) -> RealString {
+  RealString(line.length, line.density, line.pegs.filter(other => other.position != peg.position))
+}
 
-  for i, hertz in frequencies {
-    if not modes.is_near(i + 1, hertz, most_drift_in_cents) { return i }
+fn shift(from: F64, to: F64) -> F64 { 1200.0 * (to / from).log2() }
+
+// How many of a real string's frequencies the simulated line bears out, from the lowest up.
+fn true_count(modes: Modes, frequencies: [Frequency]) -> Size {
+  claim result <= frequencies.size
+  claim every i in 0..result { modes.is_near(i + 1, frequencies[i].hertz, 5.0) }
+  claim result == frequencies.size or not modes.is_near(result + 1, frequencies[result].hertz, 5.0)
+
+  for i, frequency in frequencies {
+    if not modes.is_near(i + 1, frequency.hertz, most_drift_in_cents) { return i }
   }
 
   frequencies.size
 }
 
-type Loudness = too_low | blurred | level(F64) | faint
-
-Loudness is Shown {
-  fn text(self) -> Text {
-    match self {
-      :too_low => "too low"
-      :blurred => "blurred"
-      :level(decibels) => tenths(decibels)
-      :faint => "faint"
-    }
-  }
-}
-
-// Says what the sound has of each of these frequencies but the last. They start from the note.
-fn loudnesses(frequencies: [F64], measurement: Measurement?) -> List<Loudness> {
-  require frequencies.size >= 1
-
+// Says what the sound has of each of these frequencies, which start from the note. `beyond` is the
+// one after them, which has no row but can blur the last.
+fn loudnesses(
+  frequencies: [Frequency],
+  beyond: Frequency,
+  measurement: Measurement?,
+) -> List<Loudness> {
   // A row only has a level if a tone with that level was measured nearest to its own mode.
-  claim result.size == frequencies.size - 1
+  claim result.size == frequencies.size
   claim every i, loudness in result {
     if loudness is :level(decibels) {
       measurement is some(measured)
@@ -100,27 +102,30 @@ fn loudnesses(frequencies: [F64], measurement: Measurement?) -> List<Loudness> {
   // A row is only faint if the numbers on either side of it are at least five cycles away.
   claim every i, loudness in result {
     if loudness is :faint {
+      hertz = frequencies[i].hertz
+      next = if i == frequencies.size - 1 { beyond.hertz } else { frequencies[i + 1].hertz }
       measurement is some(measured)
-        and not measured.is_under_five_cycles(frequencies[i + 1] - frequencies[i])
-        and (i == 0 or not measured.is_under_five_cycles(frequencies[i] - frequencies[i - 1]))
+        and not measured.is_under_five_cycles(next - hertz)
+        and (i == 0 or not measured.is_under_five_cycles(hertz - frequencies[i - 1].hertz))
     }
   }
 
-  count = frequencies.size - 1
-  measured = measurement else return List.filled(count, Loudness.too_low)
+  measured = measurement else return List.filled(frequencies.size, Loudness.too_low)
 
-  tones = measured.tones_by_number(count)
-  List.filled_by(count, i => {
-    hertz = frequencies[i]
-    if hertz < measured.lowest_measurable() { return :too_low }
-    if has_neighbor_within(frequencies, i, measured.smallest_clear_gap()) { return :blurred }
+  tones = measured.tones_by_number(frequencies.size)
+  List.filled_by(frequencies.size, i => {
+    if frequencies[i].hertz < measured.lowest_measurable() { return :too_low }
+    if has_neighbor_within(frequencies, beyond, i, measured.smallest_clear_gap()) {
+      return :blurred
+    }
+
     if tones.get(i + 1) is some(tone) { return :level(tone.level) }
-    if has_neighbor_within(frequencies, i, measured.hiding_gap()) { :blurred } else { :faint }
+    if has_neighbor_within(frequencies, beyond, i, measured.hiding_gap()) { return :blurred }
+    :faint
   })
 }
 
-fn has_neighbor_within(frequencies: [F64], i: Size, gap: F64) -> Bool {
-  frequencies[i + 1] - frequencies[i] < gap or (i > 0 and frequencies[i] - frequencies[i - 1] < gap)
+fn has_neighbor_within(frequencies: [Frequency], beyond: Frequency, i: Size, gap: F64) -> Bool {
+  (hertz, next) = (frequencies[i].hertz, frequencies.get(i + 1) else beyond)
+  next.hertz - hertz < gap or (i > 0 and hertz - frequencies[i - 1].hertz < gap)
 }
-
-fn shift(from: F64, to: F64) -> Text { tenths(1200.0 * (to / from).log2()) }

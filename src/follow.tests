@@ -12,6 +12,17 @@ fn usual_line(pegs: [Peg]) -> Line {
   line
 }
 
+// These tests read the table from the report, as a user would.
+fn printed(
+  line: Line,
+  newest: Peg?,
+  ring: RingSeconds,
+  measured: Measurement?,
+  count: FollowCount,
+) -> Text {
+  report.followed(table_for(line, newest, ring, measured, count))
+}
+
 // A table's cells are two spaces or more apart.
 fn cells_in(row: Str) -> List<Text> {
   row.split_text("  ").map(cell => "{cell.trim()}").filter(cell => cell != "")
@@ -24,14 +35,14 @@ fn rows_in(text: Str) -> List<List<Text>> {
 test "the newest peg's shifts are from the line that has all the others" {
   newest = Peg { position: 400_000, weight: 1.5 }
   line = usual_line([Peg { position: 1_000_000, weight: 3.0 }, newest])
-  expect rows_in(overtones(line, newest, 4.0, none, 2)).map(row => row[..5].join("|"))
+  expect rows_in(printed(line, newest, 4.0, none, 2)).map(row => row[..5].join("|"))
     == ["1|68.93|C#2 -9c|-809.1|-63.5", "2|157.20|D#3 +18c|-581.9|-581.9"]
-  expect not overtones(line, none, 4.0, none, 2).contains("this peg")
+  expect not printed(line, none, 4.0, none, 2).contains("this peg")
 }
 
 test "a fall that's too small to show doesn't read -0.0" {
   newest = Peg { position: 700_000, weight: 0.000_1 }
-  expect rows_in(overtones(usual_line([newest]), newest, 4.0, none, 3))
+  expect rows_in(printed(usual_line([newest]), newest, 4.0, none, 3))
       .map(row => row[3..5].join(" "))
     == ["0.0 0.0", "0.0 0.0", "0.0 0.0"]
 }
@@ -39,30 +50,30 @@ test "a fall that's too small to show doesn't read -0.0" {
 // The second harmonic is exactly 34.375 Hz, so the least error would round it the other way.
 test "a harmonic that a peg leaves alone reads the same before and after" {
   var line = Line(12_800_000, 484.0, 2.5)
-  expect rows_in(overtones(line, none, 4.0, none, 2))[1][1] == "34.38"
+  expect rows_in(printed(line, none, 4.0, none, 2))[1][1] == "34.38"
   line.clip(Peg { position: 6_400_000, weight: each(0.1, 3.0, 500.0) })
-  expect rows_in(overtones(line, none, 4.0, none, 2))[1][1] == "34.38"
+  expect rows_in(printed(line, none, 4.0, none, 2))[1][1] == "34.38"
 }
 
 test "the table ends before the first number that's out, if that's within the count" {
   line = Line(44_000, 484.0, 2.5)
-  expect not overtones(line, none, 4.0, none, 1).contains("From number")
+  expect not printed(line, none, 4.0, none, 1).contains("From number")
 
-  text = overtones(line, none, 4.0, none, each(2, 100))
+  text = printed(line, none, 4.0, none, each(2, 100))
   expect rows_in(text).size == 1
   expect text.ends_with("\nFrom number 2 on, the sound isn't true to a real line.\n")
 }
 
 // A wave crosses this line in just 24 samples, so its taps are exact at every frequency.
 test "a line that's true all the way up ends at half the sample rate" {
-  text = overtones(Line(220_000, 484.0, 2.5), none, 1000.0, none, 100)
+  text = printed(Line(220_000, 484.0, 2.5), none, 1000.0, none, 100)
   expect rows_in(text).last()?.get(1) == "24000.00" and text.contains("From number 25 on")
 }
 
 test "a note that's a tiny fraction of a hertz is still true" {
   var line = Line(15_000_000, 0.01, 0.01)
   for i in 1..=12 { line.clip(Peg { position: 1_100_000 * i, weight: 1e6 }) }
-  expect rows_in(overtones(line, none, 4.0, none, 12)).map(row => row[1]) == List.filled(12, "0.00")
+  expect rows_in(printed(line, none, 4.0, none, 12)).map(row => row[1]) == List.filled(12, "0.00")
 }
 
 fn measure_pluck(line: Line, position: Micrometers, ring: RingSeconds, size: Size) -> Measurement? {
@@ -77,7 +88,7 @@ fn last_cells(text: Str) -> List<Text> { rows_in(text).map(row => row[row.size -
 test "a silent overtone doesn't get the level of one that's under a cent away" {
   var line = Line(500_000, 484.0, 2.5)
   line.clip(Peg { position: 249_950, weight: 1e6 })
-  text = overtones(line, none, 1000.0, measure_pluck(line, 20_000, 1000.0, 192_000), 9)
+  text = printed(line, none, 1000.0, measure_pluck(line, 20_000, 1000.0, 192_000), 9)
   expect rows_in(text)[7..].map(row => row[1]) == ["3519.30", "3520.70"]
   expect last_cells(text)[7] == "faint" and last_cells(text)[8].to_float() is not none
 }
@@ -85,12 +96,12 @@ test "a silent overtone doesn't get the level of one that's under a cent away" {
 test "if nothing stands out, what could be measured is faint" {
   line = usual_line([Peg { position: 1_000_000, weight: 50.0 }])
   var silence = spectrum.Listener.of(List.filled(4800, 0.0))
-  expect last_cells(overtones(line, none, 4.0, measurement.measure(line, 4.0, edit silence), 3))
+  expect last_cells(printed(line, none, 4.0, measurement.measure(line, 4.0, edit silence), 3))
     == ["too low", "blurred", "blurred"]
 
   bare = usual_line([])
   silence = spectrum.Listener.of(List.filled(4800, 0.0))
-  expect last_cells(overtones(bare, none, 4.0, measurement.measure(bare, 4.0, edit silence), 2))
+  expect last_cells(printed(bare, none, 4.0, measurement.measure(bare, 4.0, edit silence), 2))
     == ["faint", "faint"]
 }
 
@@ -124,7 +135,7 @@ test "on any line, each row has the real string's frequency, and the first dB th
   real = List.filled_by(count + 1, i => ideal(line).mode(i + 1))
   modes = Modes(line, ring)
   simulated = List.filled_by(count + 2, number => modes.mode(number).hertz)
-  rows = rows_in(overtones(line, none, ring, measured, count))
+  rows = rows_in(printed(line, none, ring, measured, count))
   for i, row in rows {
     hertz = real[i]
     expect row[0] == "{i + 1}" and (figure(row[1]) - hertz).abs() < 0.005_001
@@ -168,7 +179,7 @@ test "on any line, a row is only faint if every other number is five cycles away
   measured = measurement.measure(line, 1000.0, edit silence)
 
   real = List.filled_by(count + 1, i => ideal(line).mode(i + 1))
-  for i, cell in last_cells(overtones(line, none, 1000.0, measured, count)) {
+  for i, cell in last_cells(printed(line, none, 1000.0, measured, count)) {
     is_alone = real.count(other => (other - real[i]).abs() * seconds < 5.0) == 1
     expect (cell == "faint") == (is_alone and real[i] * seconds >= 5.0)
   }
@@ -200,6 +211,6 @@ test "on any symmetrical line that's plucked in the middle, no even number has a
 
   size = drawn_size(line)
   ring = drawn.ring(2.0 * F64(size) / F64(sample_rate))
-  cells = last_cells(overtones(line, none, ring, measure_pluck(line, middle, ring, size), 100))
+  cells = last_cells(printed(line, none, ring, measure_pluck(line, middle, ring, size), 100))
   for i in 1..cells.size by 2 { expect cells[i].to_float() is none }
 }

@@ -1,5 +1,6 @@
 // Words the report on a line and its sound.
 import unicode
+import ./follow { FollowRow, FollowTable, Loudness }
 import ./line { Line, Micrometers, Peg, meters }
 import ./measurement { Measurement, seconds_needed }
 import ./note { Note, note_name }
@@ -65,7 +66,52 @@ fn strongest_cells(peak: Peak, bare_pitch: F64) -> List<Text> {
   ]
 }
 
+// What --follow adds.
+pub fn followed(found: FollowTable) -> Text {
+  var text = ""
+  if found.rows.first() is some(first) {
+    var rows: List<List<Text>> = [follow_headings(first)]
+    for row in found.rows { rows.push(follow_cells(row)) }
+    text.add("The note and its overtones, with their shifts in cents:\n")
+    text.add(unicode.format_table(rows, [:right, :right, :left, :right, :right, :right]))
+  }
+
+  if found.ends_early {
+    text.add("From number {found.rows.size + 1} on, the sound isn't true to a real line.\n")
+  }
+
+  text
+}
+
+fn follow_headings(row: FollowRow) -> List<Text> {
+  var headings: List<Text> = ["#", "Hz", "note", "from bare"]
+  if row.newest_peg_shift is not none { headings.push("this peg") }
+  headings.push("dB")
+  headings
+}
+
+fn follow_cells(row: FollowRow) -> List<Text> {
+  var cells: List<Text> = [
+    "{row.number}",
+    row.hertz.to_fixed(2),
+    note_name(row.hertz),
+    tenths(row.shift_from_bare),
+  ]
+  if row.newest_peg_shift is some(cents) { cells.push(tenths(cents)) }
+  cells.push(loudness_cell(row.loudness))
+  cells
+}
+
+fn loudness_cell(loudness: Loudness) -> Text {
+  match loudness {
+    :too_low => "too low"
+    :blurred => "blurred"
+    :level(decibels) => tenths(decibels)
+    :faint => "faint"
+  }
+}
+
 fn with_note(hertz: F64) -> Text { "{hertz.to_fixed(2)} Hz ({note_name(hertz)})" }
 
 // Adding zero turns -0.0 into 0.0.
-pub fn tenths(number: F64) -> Text { (number.round_to(1) + 0.0).to_fixed(1) }
+fn tenths(number: F64) -> Text { (number.round_to(1) + 0.0).to_fixed(1) }

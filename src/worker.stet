@@ -106,7 +106,8 @@ fn describe(pluck: Pluck, edit sound: Listener, settings: Settings) -> Text {
   text.add(report.picture(pluck.line, settings.position))
   text.add(report.frequencies(pluck.line, measured, settings.top))
   if settings.follow is some(count) {
-    text.add(follow.overtones(pluck.line, pluck.newest, settings.ring, measured, count))
+    found = follow.table_for(pluck.line, pluck.newest, settings.ring, measured, count)
+    text.add(report.followed(found))
   }
 
   text
