@@ -50,18 +50,21 @@ pub type Refusal =
   | near_peg(position: Micrometers, other: Micrometers, smallest_gap: Int)
 
 Refusal is Shown {
-  fn text(self) -> Text {
-    match self {
-      :no_length => "this line has no length"
-      :pitch_out_of_range(hertz) => "this line would sound at {quoted(hertz)} Hz, and only "
-        + "{lowest_pitch} to {highest_pitch} Hz can be modeled"
-      :too_short(gap) => "this line is too short to model: it needs to be {meters(gap)} m or more"
-      :off_the_line(position) => "the peg at {meters(position)} m is past the end of the line"
-      :near_post(position, gap) => "the peg at {meters(position)} m is too close to a post to "
-        + "model: on this line it needs a gap of {meters(gap)} m"
-      :near_peg(position, other, gap) => "the pegs at {meters(other)} m and {meters(position)} m "
-        + "are too close together to model: on this line they need a gap of {meters(gap)} m"
-    }
+  fn text(self) -> Text { @message(after_gap: "") }
+}
+
+// If the message gives the gap that a peg needs, `after_gap` comes straight after that figure.
+pub fn Refusal.message(self, after_gap: Str) -> Text {
+  match self {
+    :no_length => "this line has no length"
+    :pitch_out_of_range(hertz) => "this line would sound at {quoted(hertz)} Hz, and only "
+      + "{lowest_pitch} to {highest_pitch} Hz can be modeled"
+    :too_short(gap) => "this line is too short to model: it needs to be {meters(gap)} m or more"
+    :off_the_line(position) => "the peg at {meters(position)} m is past the end of the line"
+    :near_post(position, gap) => "the peg at {meters(position)} m is too close to a post to "
+      + "model: on this line it needs a gap of {meters(gap)} m{after_gap}"
+    :near_peg(position, other, gap) => "the pegs at {meters(other)} m and {meters(position)} m are "
+      + "too close together to model: on this line they need a gap of {meters(gap)} m{after_gap}"
   }
 }
 

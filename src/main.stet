@@ -6,11 +6,12 @@ import system
 import ./damping { RingSeconds }
 import ./follow { FollowCount }
 import ./line {
-  GramsPerMeter, Line, Meters, Newtons, Peg, Refusal, meters, micrometers, sample_rate,
+  GramsPerMeter, Line, Meters, Micrometers, Newtons, Peg, meters, micrometers, sample_rate,
 }
 import ./note { Note }
 import ./report
 import ./session { Session }
+import ./tension { RefusedPeg, Tension }
 import ./tuning
 import ./wav
 import ./worker { Settings }
@@ -18,8 +19,6 @@ import ./worker { Settings }
 // The upper limit is about all that a WAV file can hold.
 type Seconds = F64 where 0.01 <= it <= 44_000.0, "must be from 0.01 to 44,000"
 type Count = Int where 1 <= it
-
-const usual_tension = 484.0
 
 // Plucks a washing line with pegs on it, saves the sound and lists its strongest frequencies.
 data Options {
@@ -51,11 +50,7 @@ Options is cli.Cli {
   out as "-o --out FILE"
 }
 
-type Mistake =
-  | pluck_off_the_line(length: Int)
-  | too_long
-  | note_with_tension
-  | too_close_when_tuned(refusal: Refusal, tension: Newtons)
+type Mistake = pluck_off_the_line(length: Int) | too_long
 
 Mistake is Shown {
   fn text(self) -> Text {
@@ -63,18 +58,22 @@ Mistake is Shown {
       :pluck_off_the_line(length) =>
         "--pluck must be between the posts, which are at 0 and {meters(length)} m"
       :too_long => "the sound would be longer than the 12 hours that a WAV file can hold"
-      :note_with_tension => "--note sets the tension, so it can't be given with --tension"
-      :too_close_when_tuned(refusal, tension) =>
-        "{refusal} at the tuned tension of {tension.without_exponent()} N, "
-          + "and moving a peg can change both, so leave some room to spare"
     }
   }
 }
 
-fn Options.chosen_tension(self) -> Newtons {
-  note = @note else return @tension else usual_tension
-  if @tension is not none { fail Mistake.note_with_tension }
-  tuning.tension_for(note, micrometers(@length), @density, @pegs)
+fn Options.pluck_position(self, length: Micrometers) -> Micrometers {
+  position = if @pluck is some(distance) { micrometers(distance) } else { length / 10 }
+  if not (0 < position < length) { fail Mistake.pluck_off_the_line(length) }
+  position
+}
+
+// The length of each pluck, if the file has room for so many.
+fn Options.sample_count(self, pluck_count: Size) -> Size {
+  seconds = @seconds else @ring
+  count = (seconds * F64(sample_rate)).round().to_int() else panic("Seconds is in range")
+  if pluck_count * count > wav.max_samples { fail Mistake.too_long }
+  count
 }
 
 // Saves the sound, and returns the report.
@@ -92,51 +91,32 @@ fn run(options: Options, out: Path) -> Text {
     }
   }
 
-  bare = Line(micrometers(options.length), options.chosen_tension(), options.density)
-  position = if options.pluck is some(distance) { micrometers(distance) } else { bare.length / 10 }
-  if not (0 < position < bare.length) { fail Mistake.pluck_off_the_line(bare.length) }
+  length = micrometers(options.length)
+  chosen = Tension(options.tension, options.note, length, options.density, options.pegs)
+  bare = Line(length, chosen.newtons, options.density)
+  position = options.pluck_position(length)
 
   core_count = min(cores.count(), cores.most_threads)
   plan = Session(bare, options.pegs, options.one_by_one, core_count) catch refusal {
-    if options.note is not none and refusal is :near_post(_, _) | :near_peg(_, _, _) {
-      fail Mistake.too_close_when_tuned(refusal, bare.tension)
-    }
-
-    fail refusal
+    fail RefusedPeg { refusal, tension: chosen }
   }
-
-  seconds = options.seconds else options.ring
-  sample_count = (seconds * F64(sample_rate)).round().to_int() else panic("Seconds is in range")
-  if plan.pluck_count() * sample_count > wav.max_samples { fail Mistake.too_long }
 
   settings = Settings {
     position,
     ring: options.ring,
-    sample_count,
+    sample_count: options.sample_count(plan.pluck_count()),
     top: options.top,
     follow: options.follow,
   }
 
-  heading = if options.note is some(note) { report.tuning(note, bare) } else { "" }
-  heading + report.prediction(bare) + worker.play_all(plan, settings, out)
-}
-
-// A bad tension stops the options being read, but --note is to be refused with any tension at all.
-// An option's value can't look like an option, so this word can only be --note itself.
-fn is_note_given() -> Bool {
-  for word in Env.args() {
-    if word == "--" { break }
-    if word.cut('=').0 == "--note" { return true }
-  }
-
-  false
+  chosen.heading() + report.prediction(bare) + worker.play_all(plan, settings, out)
 }
 
 fn refuse(message: Str) -> u8 { io.report(2, "harp: {system.unquoted_line(message)}") }
 
 fn main() -> u8 {
   options = cli.read<Options>("harp") catch e {
-    if e.name == "--tension" and is_note_given() { return refuse("{Mistake.note_with_tension}") }
+    if tension.clash_behind(e) is some(clash) { return refuse("{clash}") }
     return cli.report(e)
   }
 

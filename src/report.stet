@@ -3,12 +3,8 @@ import unicode
 import ./follow { FollowRow, FollowTable, Loudness }
 import ./line { Line, Micrometers, Peg, meters }
 import ./measurement { Measurement, seconds_needed }
-import ./note { Note, note_name }
+import ./note { note_name }
 import ./spectrum { Peak, faintest_level }
-
-pub fn tuning(note: Note, line: Line) -> Text {
-  "Tuned to {note} with a tension of {line.tension.without_exponent()} N.\n"
-}
 
 pub fn prediction(line: Line) -> Text {
   "With no pegs, this line should sound {with_note(line.bare_pitch())}.\n"
