@@ -2,7 +2,7 @@
 import cores
 import ./damping { RingSeconds }
 import ./follow { FollowCount }
-import ./harp
+import ./harp { Harp }
 import ./line { Micrometers }
 import ./listening
 import ./measurement
@@ -69,34 +69,32 @@ fn work(settings: Settings) {
   }
 
   // A listener is large, so it's only made when there's a report to write, and then reused.
-  var listener = Listener(0)
+  var spare: Listener? = none
   while Plucks.next() is some((pluck, duty)) {
-    if duty.reports {
-      if listener.size == 0 {
-        listener = listening.listener(settings.sample_count, settings.ring)
-      }
-
-      listener.restart()
+    plucked = harp.pluck(pluck.line, settings.position, settings.ring)
+    if not duty.reports {
+      save(plucked, pluck.number, settings, hear: _ => {})
+      continue
     }
 
-    plucked = harp.pluck(pluck.line, settings.position, settings.ring)
+    var listener = spare.take() else listening.listener(settings.sample_count, settings.ring)
+    listener.restart()
     if duty.saves {
-      recording.record(
-        plucked,
-        wav.header_size + 2 * settings.sample_count * pluck.number,
-        settings.sample_count,
-        hear: block => listener.hear(block),  // It ignores these unless it was restarted.
-      )
+      save(plucked, pluck.number, settings, hear: block => listener.hear(block))
     } else {
       listening.listen(edit listener, plucked)
     }
 
-    if duty.reports {
-      Plucks.finish(pluck.number, describe(pluck, edit listener, settings))
-    }
+    Plucks.finish(pluck.number, describe(pluck, edit listener, settings))
+    spare = listener
   }
 
   output.finish()
+}
+
+fn save(plucked: Harp, number: Size, settings: Settings, hear: fn([F64])) {
+  first_byte = wav.header_size + 2 * settings.sample_count * number
+  recording.record(plucked, first_byte, settings.sample_count, hear: hear)
 }
 
 fn describe(pluck: Pluck, edit sound: Listener, settings: Settings) -> Text {
