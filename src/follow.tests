@@ -95,12 +95,12 @@ test "a silent overtone doesn't get the level of one that's under a cent away" {
 
 test "if nothing stands out, what could be measured is faint" {
   line = usual_line([Peg { position: 1_000_000, weight: 50.0 }])
-  var silence = spectrum.Listener.of(List.filled(4800, 0.0))
+  var silence = spectrum.silence(4800)
   expect last_cells(printed(line, none, 4.0, measurement.measure(line, 4.0, edit silence), 3))
     == ["too low", "blurred", "blurred"]
 
   bare = usual_line([])
-  silence = spectrum.Listener.of(List.filled(4800, 0.0))
+  silence = spectrum.silence(4800)
   expect last_cells(printed(bare, none, 4.0, measurement.measure(bare, 4.0, edit silence), 2))
     == ["faint", "faint"]
 }
@@ -175,7 +175,7 @@ test "on any line, a row is only faint if every other number is five cycles away
   line = drawn.with_pegs(bare, peg_count, min(weight / 1000.0, 1e6), min(100.0 * weight, 1e6))
   size = drawn_size(line)
   seconds = F64(size) / F64(sample_rate)
-  var silence = spectrum.Listener.of(List.filled(size, 0.0))
+  var silence = spectrum.silence(size)
   measured = measurement.measure(line, 1000.0, edit silence)
 
   real = List.filled_by(count + 1, i => ideal(line).mode(i + 1))

@@ -1,6 +1,6 @@
 import ./listening { start_of }
 import ./measurement { table_for }
-import ./spectrum { Listener }
+import ./spectrum { silence }
 
 test "the picture has room for a peg or a pluck at either end" {
   var line = Line(2_000_000, 484.0, 2.5)
@@ -20,6 +20,6 @@ test "a sound that's too short gets advice that works, in place of a table" {
 }
 
 test "silence has no table" {
-  expect table_for(Line(2_000_000, 484.0, 2.5), 4.0, Listener.of(List.filled(4800, 0.0)), 8)
+  expect table_for(Line(2_000_000, 484.0, 2.5), 4.0, silence(4800), 8)
     == "No frequency could be picked out, and anything under 50.00 Hz is too low to measure.\n"
 }

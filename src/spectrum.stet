@@ -49,12 +49,6 @@ pub fn Listener.new(size: Size) -> Listener {
   Listener { size, windowed: Signal(size, padded) }
 }
 
-pub fn Listener.of(sound: [F64]) -> Listener {
-  var listener = Listener(sound.size)
-  listener.hear(sound)
-  listener
-}
-
 // Gets ready for another sound, in the same memory.
 pub fn Listener.restart(edit self) { @heard = 0 }
 
@@ -129,11 +123,6 @@ pub fn Listener.peaks(edit self) -> List<Peak> {
 
   top = found.max_by(peak => peak.level)?.level else return []
   found.map(peak => Peak { ..peak, level: peak.level - top })
-}
-
-pub fn peaks(sound: [F64]) -> List<Peak> {
-  var listener = Listener.of(sound)
-  listener.peaks()
 }
 
 fn decibels(power: F64) -> F64 { 10.0 * power.log10() }

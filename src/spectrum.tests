@@ -2,6 +2,19 @@ import ./line { Line, Peg }
 import ./plain
 import ./plain_spectrum { strongest }
 
+fn listener_of(sound: [F64]) -> Listener {
+  var listener = Listener(sound.size)
+  listener.hear(sound)
+  listener
+}
+
+pub fn silence(sample_count: Size) -> Listener { listener_of(List.filled(sample_count, 0.0)) }
+
+pub fn peaks(sound: [F64]) -> List<Peak> {
+  var listener = listener_of(sound)
+  listener.peaks()
+}
+
 // A tenth of a second of sine waves, each with a frequency and an amplitude, that fall by `fall`
 // dB.
 fn tones(parts: [(F64, F64)], fall: F64 = 0.0) -> List<F64> {
