@@ -1,5 +1,6 @@
 #!/usr/bin/env python3
-# Times each program that's named on the tuning load, as in `slow/load.py tmp/old tmp/main`.
+# Times the commands in README.md's table of speeds, with each program that's named, as in
+# `slow/load.py tmp/old tmp/main`.
 import os
 import random
 import statistics

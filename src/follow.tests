@@ -113,7 +113,7 @@ fn drawn_size(line: Line) -> Size {
 
 type Dozen = Int where 0 <= it <= 12
 
-// This works from the ticket's words, with the slow theory and the whole table of the strongest.
+// This applies README.md's rules for dB, with the slow theory and the whole table of the strongest.
 test "on any line, each row has the real string's frequency, and the first dB that applies" (
   peg_count: Dozen,
   count: FollowCount,

@@ -165,9 +165,7 @@ pub fn pluck(line: Line, position: Micrometers, ring: RingSeconds) -> Harp {
 
   circle = Circle(edit cells)
   samples_to_rest = damping.samples_to_fade_by(fade_at_rest)
-  corner = line.samples_along(position)
-  length = line.samples_along(line.length)
-  energy = 2.0 * length.powi(3) / (corner * (length - corner))
+  energy = triangle_energy(line.samples_along(position), line.samples_along(line.length))
   Harp { sections, cells, circle, fade: damping.fade, energy, samples_to_rest }
 }
 
@@ -193,6 +191,13 @@ fn pulled_aside(line: Line, position: Micrometers, damping: Damping) -> List<Str
 // The height is the length, so that the waves are of a similar size on any line.
 fn triangle(distance: F64, corner: F64, length: F64) -> F64 {
   length * min(distance / corner, (length - distance) / (length - corner))
+}
+
+// Each sample's length of still line holds two waves, each as large as the slope there. That's
+// `length / corner` for `corner` samples, and `length / (length - corner)` for the rest. So the
+// squares of the waves add up to 2 * length² * (1 / corner + 1 / (length - corner)).
+fn triangle_energy(corner: F64, length: F64) -> F64 {
+  2.0 * length.powi(3) / (corner * (length - corner))
 }
 
 // A bound on every sample from this many after the pluck. Nothing adds energy and all of it fades,

@@ -1,6 +1,6 @@
 # Checks that the built program still saves and prints just what it did. Each digest covers the
-# report and every byte of the sound, which is the same as before the program was tuned. With
-# --follow, it has to be the same apart from what that adds.
+# report and every byte of the sound, which is the same as before the program was made faster.
+# With --follow, it has to be the same apart from what that adds.
 import hashlib
 import os
 import re
