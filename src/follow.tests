@@ -5,12 +5,7 @@ import ./listening { start_of }
 import ./report
 import ./theory { ideal }
 import ./spectrum
-
-fn usual_line(pegs: [Peg]) -> Line {
-  var line = Line(2_000_000, 484.0, 2.5)
-  for peg in pegs { line.clip(peg) }
-  line
-}
+import ./usual
 
 // These tests read the table from the report, as a user would.
 fn printed(
@@ -34,7 +29,7 @@ fn rows_in(text: Str) -> List<List<Text>> {
 
 test "the newest peg's shifts are from the line that has all the others" {
   newest = Peg { position: 400_000, weight: 1.5 }
-  line = usual_line([Peg { position: 1_000_000, weight: 3.0 }, newest])
+  line = usual.with_pegs([Peg { position: 1_000_000, weight: 3.0 }, newest])
   expect rows_in(printed(line, newest, 4.0, none, 2)).map(row => row[..5].join("|"))
     == ["1|68.93|C#2 -9c|-809.1|-63.5", "2|157.20|D#3 +18c|-581.9|-581.9"]
   expect not printed(line, none, 4.0, none, 2).contains("this peg")
@@ -42,21 +37,21 @@ test "the newest peg's shifts are from the line that has all the others" {
 
 test "a fall that's too small to show doesn't read -0.0" {
   newest = Peg { position: 700_000, weight: 0.000_1 }
-  expect rows_in(printed(usual_line([newest]), newest, 4.0, none, 3))
+  expect rows_in(printed(usual.with_pegs([newest]), newest, 4.0, none, 3))
       .map(row => row[3..5].join(" "))
     == ["0.0 0.0", "0.0 0.0", "0.0 0.0"]
 }
 
 // The second harmonic is exactly 34.375 Hz, so the least error would round it the other way.
 test "a harmonic that a peg leaves alone reads the same before and after" {
-  var line = Line(12_800_000, 484.0, 2.5)
+  var line = usual.with_length(12_800_000)
   expect rows_in(printed(line, none, 4.0, none, 2))[1][1] == "34.38"
   line.clip(Peg { position: 6_400_000, weight: each(0.1, 3.0, 500.0) })
   expect rows_in(printed(line, none, 4.0, none, 2))[1][1] == "34.38"
 }
 
 test "the table ends before the first number that's out, if that's within the count" {
-  line = Line(44_000, 484.0, 2.5)
+  line = usual.with_length(44_000)
   expect not printed(line, none, 4.0, none, 1).contains("From number")
 
   text = printed(line, none, 4.0, none, each(2, 100))
@@ -66,7 +61,7 @@ test "the table ends before the first number that's out, if that's within the co
 
 // A wave crosses this line in just 24 samples, so its taps are exact at every frequency.
 test "a line that's true all the way up ends at half the sample rate" {
-  text = printed(Line(220_000, 484.0, 2.5), none, 1000.0, none, 100)
+  text = printed(usual.with_length(220_000), none, 1000.0, none, 100)
   expect rows_in(text).last()?.get(1) == "24000.00" and text.contains("From number 25 on")
 }
 
@@ -86,7 +81,7 @@ fn last_cells(text: Str) -> List<Text> { rows_in(text).map(row => row[row.size -
 // The tonne keeps the pluck from the right stretch, whose fourth harmonic is number 8. The left
 // one's is number 9, and 1.4 Hz higher.
 test "a silent overtone doesn't get the level of one that's under a cent away" {
-  var line = Line(500_000, 484.0, 2.5)
+  var line = usual.with_length(500_000)
   line.clip(Peg { position: 249_950, weight: 1e6 })
   text = printed(line, none, 1000.0, measure_pluck(line, 20_000, 1000.0, 192_000), 9)
   expect rows_in(text)[7..].map(row => row[1]) == ["3519.30", "3520.70"]
@@ -94,12 +89,12 @@ test "a silent overtone doesn't get the level of one that's under a cent away" {
 }
 
 test "if nothing stands out, what could be measured is faint" {
-  line = usual_line([Peg { position: 1_000_000, weight: 50.0 }])
+  line = usual.with_pegs([Peg { position: 1_000_000, weight: 50.0 }])
   var silence = spectrum.silence(4800)
   expect last_cells(printed(line, none, 4.0, measurement.measure(line, 4.0, edit silence), 3))
     == ["too low", "blurred", "blurred"]
 
-  bare = usual_line([])
+  bare = usual.bare_line()
   silence = spectrum.silence(4800)
   expect last_cells(printed(bare, none, 4.0, measurement.measure(bare, 4.0, edit silence), 2))
     == ["faint", "faint"]

@@ -5,9 +5,7 @@ import ./plain { Simulation }
 import ./plain_spectrum { strongest }
 import ./spectrum
 import ./theory { ideal }
-
-// Waves run along this line at 440 m/s, so it sounds at 110 Hz.
-fn two_meters() -> Line { Line(2_000_000, 484.0, 2.5) }
+import ./usual
 
 fn Harp.sound(edit self, seconds: F64) -> List<F64> {
   var samples = List.filled((seconds * F64(sample_rate)).to_int() else panic("too long"), 0.0)
@@ -64,7 +62,7 @@ test "the highest lines are in tune, with the most and the least damping" {
 test "a line at 1 Hz is in tune" { check_pitch(220_000_000, 484.0, 2.5, 15, ring: 30.0) }
 
 test "a bare line's overtones are harmonics, as loud as a plucked string's" {
-  peaks = strongest(spectrum.peaks(sound_of(two_meters(), 130_000, 1000.0, 0.2)), 10)
+  peaks = strongest(spectrum.peaks(sound_of(usual.bare_line(), 130_000, 1000.0, 0.2)), 10)
   expect peaks.size == 10
   for i, peak in peaks {
     n = F64(i + 1)
@@ -75,12 +73,12 @@ test "a bare line's overtones are harmonics, as loud as a plucked string's" {
 }
 
 test "a pluck in the middle has no even harmonics" {
-  peaks = strongest(spectrum.peaks(sound_of(two_meters(), 1_000_000, 4.0, 0.2)), 4)
+  peaks = strongest(spectrum.peaks(sound_of(usual.bare_line(), 1_000_000, 4.0, 0.2)), 4)
   expect peaks.map(peak => peak.hertz.round()) == [110.0, 330.0, 550.0, 770.0]
 }
 
 test "the sound is the same however it's divided into buffers" (first: u8, second: u8) {
-  var whole = pluck(two_meters(), 300_000, 4.0), parts = copy whole
+  var whole = pluck(usual.bare_line(), 300_000, 4.0), parts = copy whole
   var expected = List.filled(Int(first) + second, 0.0), actual = copy expected
   whole.play(edit expected)
   parts.play(edit actual[..first])
@@ -91,24 +89,17 @@ test "the sound is the same however it's divided into buffers" (first: u8, secon
 type Place = Int where 19 <= it <= 1981  // in millimeters
 type Weight = F64 where 0.0 <= it <= 10.0
 
-// Clips on those of the pegs that fit.
-fn pegged(pegs: [(Int, F64)]) -> Line {
-  var line = two_meters()
-  for (place, weight) in pegs {
-    line.clip(Peg { position: 1000 * place, weight }) catch _ {}
-  }
-
-  line
-}
+fn peg_at(millimeters: Int, weight: F64) -> Peg { Peg { position: 1000 * millimeters, weight } }
 
 test "one peg lowers the note as theory says" (place: Place, weight: Weight) {
-  line = pegged([(place, weight)])
+  line = usual.with_pegs([peg_at(place, weight)])
   peaks = spectrum.peaks(sound_of(line, 290_000, 4.0, 0.5))
   expect cents_apart(peaks[0].hertz, ideal(line).mode(1)) < 0.1
 }
 
 test "a dozen pegs sound the first twelve modes that theory gives" {
-  line = pegged(List.filled_by(12, i => (100 + 151 * i + i * i % 7, 1.0 + F64(i % 3) / 4.0)))
+  pegs = List.filled_by(12, i => peg_at(100 + 151 * i + i * i % 7, 1.0 + F64(i % 3) / 4.0))
+  line = usual.with_pegs(pegs)
   peaks = spectrum.peaks(sound_of(line, 50_000, 10.0, 2.0))
   for i in 0..12 {
     expect cents_apart(peaks[i].hertz, ideal(line).mode(i + 1)) < 1.0
@@ -118,7 +109,7 @@ test "a dozen pegs sound the first twelve modes that theory gives" {
 // The tolerance is the window's half-width, within which two modes can blur together, and the
 // simulation's own error, which grows with the square of the frequency.
 test "every peak is one of the line's modes" (pegs: List<(Place, Weight)>, at: Percent) {
-  line = pegged(pegs.map(((place, weight)) => (place, weight)))
+  line = usual.with_pegs_that_fit(pegs.map(((place, weight)) => peg_at(place, weight)))
   for peak in spectrum.peaks(sound_of(line, 20_000 * at, 1.0, 0.5)) {
     tolerance = 8.0 + peak.hertz * (peak.hertz / 10_000.0).powi(2)
     expect ideal(line).has_mode_between(peak.hertz - tolerance, peak.hertz + tolerance)
@@ -154,8 +145,8 @@ test "pegs on any line lower the note as theory says, and every peak is a mode" 
 test "moving a peg by a ninth of a sample always shifts the note" {
   var previous = 110.0
   for place in 500..=520 {
-    hertz =
-      strongest(spectrum.peaks(sound_of(pegged([(place, 3.0)]), 290_000, 4.0, 0.2)), 9)[0].hertz
+    line = usual.with_pegs([peg_at(place, 3.0)])
+    hertz = strongest(spectrum.peaks(sound_of(line, 290_000, 4.0, 0.2)), 9)[0].hertz
     expect hertz < previous
     previous = hertz
   }
@@ -173,10 +164,13 @@ fn check_dies_away(line: Line, position: Micrometers, ring: RingSeconds, seconds
 }
 
 type Magnitude = Int where -9 <= it <= 6
-type PluckPosition = Int where 0 < it < 2_000_000
 
-test "every pluck dies away" (pegs: List<(Place, Magnitude)>, position: PluckPosition) {
-  line = pegged(pegs.map(((place, magnitude)) => (place, F64(10).powi(magnitude))))
+fn by_magnitude(pegs: [(Place, Magnitude)]) -> List<Peg> {
+  pegs.map(((place, magnitude)) => peg_at(place, F64(10).powi(magnitude)))
+}
+
+test "every pluck dies away" (pegs: List<(Place, Magnitude)>, position: usual.Position) {
+  line = usual.with_pegs_that_fit(by_magnitude(pegs))
   check_dies_away(line, position, ring: 0.1, seconds: 0.5)
 }
 
@@ -262,7 +256,7 @@ test "what's heard can fall by less than 60 dB in a ring time, though the energy
     ([(1130, 131.0), (280, 418.0), (150, 67.0)], 1_390_000, 0.1, 52.1),
     ([(190, 41.0), (460, 99.0), (1370, 3.0)], 1_810_000, 4.0, 57.3),
   )
-  line = pegged(pegs)
+  line = usual.with_pegs(pegs.map(((place, weight)) => peg_at(place, weight)))
   sizes = sound_of(line, position, ring, 2.0 * ring).map(sample => sample.abs())
   (peak, later) = (sizes.max() else 0.0, sizes[sizes.size / 2..].max() else 0.0)
   expect (20.0 * (peak / later).log10() - fall).abs() < 0.2
@@ -271,20 +265,20 @@ test "what's heard can fall by less than 60 dB in a ring time, though the energy
 
 test "a pluck dies away on a line that's packed with pegs" {
   weight = each(0.0, 1e-6, 3.0, 1e6)
-  line = pegged(List.filled_by(104, i => (19 * (i + 1), weight)))
+  line = usual.with_pegs(List.filled_by(104, i => peg_at(19 * (i + 1), weight)))
   expect line.pegs.size == 104
   check_dies_away(line, 28_000, ring: each(0.1, 1000.0), seconds: 0.5)
 }
 
 test "a dead sound never turns into slow subnormal floats" {
-  sound = sound_of(pegged([(500, 3.0), (1200, 50.0)]), 290_000, 0.1, 12.0)
+  sound = sound_of(usual.with_pegs([peg_at(500, 3.0), peg_at(1200, 50.0)]), 290_000, 0.1, 12.0)
   expect sound.all(sample => sample == 0.0 or sample.abs() >= F64.smallest_normal())
   expect sound.last_items(1000).all(sample => sample.abs() < 1e-100)
 }
 
 test "the heaviest damping leaves the overtones in tune" {
   for peak in strongest(
-    spectrum.peaks(sound_of(Line(1_400_000, 484.0, 2.5), 14_000, 0.1, 0.06)),
+    spectrum.peaks(sound_of(usual.with_length(1_400_000), 14_000, 0.1, 0.06)),
     20,
   ) {
     harmonic = peak.hertz / (440.0 / 2.8)
@@ -301,17 +295,18 @@ fn check_same_as_plain(line: Line, position: Micrometers, ring: RingSeconds, cou
 
 test "every sample is exactly the plain simulation's" (
   pegs: List<(Place, Magnitude)>,
-  position: PluckPosition,
+  position: usual.Position,
   ring: RingSeconds,
 ) {
-  line = pegged(pegs.map(((place, magnitude)) => (place, F64(10).powi(magnitude))))
+  line = usual.with_pegs_that_fit(by_magnitude(pegs))
   check_same_as_plain(line, position, ring, 1000)
 }
 
 test "with any number of pegs and the shortest stretches, every sample is the plain simulation's" {
   for count in 0..=65 {
     for gap in [19, 29] {
-      line = pegged(List.filled_by(count, i => (gap * (i + 1) + i * i % (gap - 18), F64(i % 6))))
+      pegs = List.filled_by(count, i => peg_at(gap * (i + 1) + i * i % (gap - 18), F64(i % 6)))
+      line = usual.with_pegs(pegs)
       expect line.pegs.size == count
       check_same_as_plain(line, 1_700_000, 4.0, 500)
     }

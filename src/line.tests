@@ -1,10 +1,9 @@
-// Waves run along this line at 440 m/s, so two samples are 18.3 mm.
-fn two_meters() -> Line { Line(2_000_000, 484.0, 2.5) }
+import ./usual
 
 fn peg_at(position: Micrometers) -> Peg { Peg { position, weight: 3.0 } }
 
 test "a line's pitch and scale, worked by hand" {
-  line = two_meters()
+  line = usual.bare_line()
   expect line.bare_pitch() == 110.0
   expect line.samples_along(440_000).is_near(48.0, 1e-9)
   expect line.grams_per_sample().is_near(1100.0 / 48_000.0, 1e-12)
@@ -54,7 +53,7 @@ test "a figure that's exactly at a limit is accepted, and a micrometer more is r
 }
 
 test "a peg needs the smallest gap on both sides, and no more" {
-  var line = two_meters()
+  var line = usual.bare_line()
   line.clip(peg_at(1_000_000))
   expect line.clip(peg_at(1_000_000)) fails :near_peg(1_000_000, 1_000_000, 19_000)
   expect line.clip(peg_at(1_018_999)) fails :near_peg(1_018_999, 1_000_000, 19_000)
@@ -68,7 +67,7 @@ test "a peg needs the smallest gap on both sides, and no more" {
 }
 
 test "pegs divide the line into stretches" {
-  var line = two_meters()
+  var line = usual.bare_line()
   expect line.stretch_ends() == [(0, 2_000_000)]
   line.clip(peg_at(500_000))
   expect line.stretch_ends() == [(0, 500_000), (500_000, 2_000_000)]

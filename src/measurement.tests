@@ -6,6 +6,7 @@ import ./listening { longest_listen, start_of }
 import ./modes { exact_hertz }
 import ./report { frequencies }
 import ./theory { ideal }
+import ./usual
 
 pub fn table_for(line: Line, ring: RingSeconds, take sound: Listener, count: Int) -> Text {
   frequencies(line, measure(line, ring, edit sound), count)
@@ -19,7 +20,7 @@ test "the shortest sound that's measured gives the pitch within a cent, and only
   length: Length,
   at: Percent,
 ) {
-  line = Line(length, 484.0, 2.5)
+  line = usual.with_length(length)
   ring = 2.0 * fewest_periods / line.bare_pitch()
   var sound = start_of(line, length * at / 100, ring, 1 << 30)
   peaks = sound.peaks()
@@ -155,7 +156,7 @@ test "a longer sound has nothing strong where a short one's report says that the
   count: FewPegs,
   at: Percent,
 ) {
-  line = drawn.with_pegs(Line(2_000_000, 484.0, 2.5), count, 5.0, 50.0)
+  line = drawn.with_pegs(usual.bare_line(), count, 5.0, 50.0)
   position = 20_000 * at
   text = table_for(line, 1000.0, start_of(line, position, 1000.0, 4800), 1)
   if text.starts_with("No frequency could be picked out") { return }

@@ -3,6 +3,7 @@ import ./harp { pluck }
 import ./line { Peg }
 import ./spectrum
 import ./theory { ideal }
+import ./usual
 
 type Dozen = Int where 0 <= it <= 12
 
@@ -20,7 +21,7 @@ test "on any line, the note is the ideal string's, to within the simulation's er
 
 // Here the ideal string is up to a semitone out, and only the simulation's own modes will do.
 test "a high line's peaks are at its modes, right up to half the sample rate" {
-  var line = Line(133_421, 484.0, 2.5)
+  var line = usual.with_length(133_421)
   line.clip(Peg { position: 21_200, weight: 0.000_438_5 })
   line.clip(Peg { position: 90_100, weight: 2.610_969_3 })
   var harp = pluck(line, 43_637, 0.336), sound = List.filled(3998, 0.0)
@@ -35,7 +36,7 @@ test "a high line's peaks are at its modes, right up to half the sample rate" {
 }
 
 test "between two modes, the nearer is chosen" {
-  modes = Modes(Line(2_000_000, 484.0, 2.5), 4.0)
+  modes = Modes(usual.bare_line(), 4.0)
   expect [54.0, 56.0, 164.0, 166.0].map(hertz => modes.nearest(hertz).hertz.round_to(2))
     == [0.0, 110.0, 110.0, 220.0]
   expect modes.has_one_within_a_cent(each(109.94, 110.06))

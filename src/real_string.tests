@@ -1,27 +1,24 @@
 import sim
 import ./drawn
 import ./line { Line }
+import ./usual
 
 fn multiples(line: Line, count: Size) -> List<F64> {
   string = RealString(line.length, line.density, line.pegs)
   List.filled_by(count, i => string.multiple(i + 1))
 }
 
-fn usual_line(pegs: [(line.Micrometers, line.Grams)]) -> Line {
-  var line = Line(2_000_000, 484.0, 2.5)
-  for (position, weight) in pegs { line.clip(Peg { position, weight }) }
-  line
-}
-
 test "a bare line has exactly its harmonics, and so has one with weightless pegs" {
   harmonics = List.filled_by(100, i => F64(i + 1))
-  expect multiples(usual_line([]), 100) == harmonics
-  expect multiples(usual_line([(123_456, 0.0), (1_000_000, 0.0)]), 100) == harmonics
+  expect multiples(usual.bare_line(), 100) == harmonics
+
+  weightless = [123_456, 1_000_000].map(position => Peg { position, weight: 0.0 })
+  expect multiples(usual.with_pegs(weightless), 100) == harmonics
 }
 
 // The odd ones are where x tan x = 1.
 test "a central peg as heavy as the line gives the textbook's answers" {
-  found = multiples(usual_line([(1_000_000, 5.0)]), 100)
+  found = multiples(usual.with_pegs([Peg { position: 1_000_000, weight: 5.0 }]), 100)
   expect found[0].is_near(0.860_333_589_0 / (pi / 2.0), 1e-9)
   expect found[2].is_near(3.425_618_459_5 / (pi / 2.0), 1e-9)
   for number in 2..=100 by 2 { expect found[number - 1] == F64(number) }

@@ -4,6 +4,7 @@ import ./harp { pluck }
 import ./line { Line, Peg }
 import ./output { Message, Pieces }
 import ./plain
+import ./usual
 
 const block_size = 100
 
@@ -33,17 +34,14 @@ fn recorded(harp: Harp, sample_count: Size) -> List<Int> {
   List.filled_by(sample_count, i => Int(i16.wrap(bytes.load_le16(2 * i))))
 }
 
-type Position = Int where 0 < it < 2_000_000
+// A generated peg can be up to a kilometer along, so this wraps it around the usual line.
+fn wrapped(peg: Peg) -> Peg { Peg { ..peg, position: peg.position % 2_000_000 } }
 
 test "a recording is the harp's sound, scaled to just under full level" (
   pegs: List<Peg>,
-  position: Position,
+  position: usual.Position,
 ) {
-  var line = Line(2_000_000, 484.0, 2.5)
-  for peg in pegs {
-    line.clip(Peg { ..peg, position: peg.position % 2_000_000 }) catch _ {}
-  }
-
+  line = usual.with_pegs_that_fit(pegs.map(wrapped))
   var harp = pluck(line, position, 4.0)
   count = each(1, 4096, 8193)
   levels = recorded(harp, count)
@@ -57,7 +55,7 @@ test "a recording is the harp's sound, scaled to just under full level" (
 }
 
 test "a recording that's cut short fades to silence" {
-  levels = recorded(pluck(Line(2_000_000, 484.0, 2.5), 1_000_000, 1000.0), 4196)
+  levels = recorded(pluck(usual.bare_line(), 1_000_000, 1000.0), 4196)
   for remaining, level in levels.last_items(240).reversed() {
     expect level.abs() <= 122 * remaining
   }
@@ -66,7 +64,7 @@ test "a recording that's cut short fades to silence" {
 }
 
 test "the size of the blocks makes no difference to a recording" {
-  harp = pluck(Line(2_000_000, 484.0, 2.5), 1_900_000, 4.0)
+  harp = pluck(usual.bare_line(), 1_900_000, 4.0)
   count = each(99, 100, 101, 3000)
   expect bytes_of(harp, count, block_size) == bytes_of(harp, count, usual_block_size)
 }
@@ -77,12 +75,8 @@ fn check_same_as_plain(line: Line, position: Int) {
     == plain.recording(plain.sound(line, position, 0.1, 24_000))
 }
 
-test "every byte is the plain recording's" (pegs: List<Peg>, position: Position) {
-  var line = Line(2_000_000, 484.0, 2.5)
-  for peg in pegs.first_items(4) {
-    line.clip(Peg { ..peg, position: peg.position % 2_000_000 }) catch _ {}
-  }
-
+test "every byte is the plain recording's" (pegs: List<Peg>, position: usual.Position) {
+  line = usual.with_pegs_that_fit(pegs.first_items(4).map(wrapped))
   check_same_as_plain(line, position)
 }
 
@@ -95,11 +89,11 @@ test "on any line, every byte is the plain recording's" (count: FewPegs) {
 
 test "on the shortest and longest lines, even plucked by a post, every byte is the plain recording's" {
   length = each(44_000, 220_000_000)
-  check_same_as_plain(Line(length, 484.0, 2.5), each(1, length / 2, length - 1))
+  check_same_as_plain(usual.with_length(length), each(1, length / 2, length - 1))
 }
 
 test "a sound that's loudest long after the pluck is scaled alike from its start" {
-  line = Line(20_000_000, 484.0, 2.5)
+  line = usual.with_length(20_000_000)
   sound = plain.sound(line, 19_000_000, 1000.0, 3000)
   expect sound.find_max_by(sample => sample.abs()) is some(at) and at > 20 * block_size
   expect bytes_of(pluck(line, 19_000_000, 1000.0), 3000, block_size) == plain.recording(sound)

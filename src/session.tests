@@ -1,3 +1,5 @@
+import ./usual
+
 type CoreCount = Int where 1 <= it <= 12
 type PegCount = Int where 0 <= it <= 8
 
@@ -7,7 +9,7 @@ test "on any number of cores, each pluck is saved once, and reported once and in
   one_by_one: Bool,
 ) {
   pegs = List.filled_by(peg_count, i => Peg { position: 1_000_000 - 100_000 * i, weight: 3.0 })
-  var session = Session(Line(2_000_000, 484.0, 2.5), pegs, one_by_one, core_count)
+  var session = Session(usual.bare_line(), pegs, one_by_one, core_count)
   var jobs = List<(Pluck, Duty)>()
   while session.next() is some(job) { jobs.push(job) }
   expect 1 <= session.worker_count() <= min(core_count, jobs.size)

@@ -1,6 +1,7 @@
-import ./line { Line, Peg }
+import ./line { Peg }
 import ./plain
 import ./plain_spectrum { strongest }
+import ./usual
 
 fn listener_of(sound: [F64]) -> Listener {
   var listener = Listener(sound.size)
@@ -67,22 +68,17 @@ fn check_same_as_plain(sound: [F64]) {
   }
 }
 
-type Position = Int where 0 < it < 2_000_000
 type SampleCount = Int where 0 <= it <= 10_000
 
 test "a pluck has the peaks that the plain transform finds" (
-  pegs: List<Position>,
-  position: Position,
+  pegs: List<usual.Position>,
+  position: usual.Position,
   count: SampleCount,
 ) {
-  var line = Line(2_000_000, 484.0, 2.5)
-  for place in pegs {
-    line.clip(Peg { position: place, weight: F64(place % 6) }) catch _ {}
-  }
-
+  line = usual.with_pegs_that_fit(pegs.map(at => Peg { position: at, weight: F64(at % 6) }))
   check_same_as_plain(plain.sound(line, position, 4.0, count))
 }
 
 test "the longest sound that's measured has the peaks that the plain transform finds" {
-  check_same_as_plain(plain.sound(Line(2_000_000, 484.0, 2.5), 130_000, 1000.0, 1 << 19))
+  check_same_as_plain(plain.sound(usual.bare_line(), 130_000, 1000.0, 1 << 19))
 }

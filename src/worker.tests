@@ -2,6 +2,7 @@ import io
 import system { FakeDisk }
 import ./line { Line, Peg }
 import ./plain
+import ./usual
 
 with Fs, Disk, FileInfo, FileControl = FakeDisk.new()
 
@@ -26,11 +27,11 @@ fn check_same_as_plain(take line: Line, settings: Settings, core_count: Size) {
 
 test "however the workers take turns, the file is the header and then each plain recording" {
   settings = Settings { position: 300_000, ring: 4.0, sample_count: 9, top: 1 }
-  check_same_as_plain(Line(2_000_000, 484.0, 2.5), settings, core_count: each(1, 2, 3, 6))
+  check_same_as_plain(usual.bare_line(), settings, core_count: each(1, 2, 3, 6))
 }
 
 test "the file has each plain recording when a pluck's first block is put twice and its last is short" {
-  line = Line(200_000_000, 484.0, 2.5)
+  line = usual.with_length(200_000_000)
   settings = Settings { position: 190_000_000, ring: 1000.0, sample_count: 23_001, top: 1 }
   sound = plain.sound(line, settings.position, settings.ring, settings.sample_count)
   expect sound.find_max_by(sample => sample.abs()) is some(at) and at > 1 << 14
