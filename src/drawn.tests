@@ -2,10 +2,17 @@
 // orders of magnitude, so each order is made as likely as any other, and the two ends more so.
 import sim
 import ./damping { RingSeconds }
-import ./line { Line, Micrometers, Peg, highest_pitch, lowest_pitch }
+import ./line { Line, Micrometers, Peg, highest_pitch, lowest_pitch, sample_rate }
 
 // This reaches each of the loops that play a line, which take up to 7, 15 and 23 pegs, or more.
 pub type PegCount = Int where 0 <= it <= 40
+
+// Fewer pegs, for the tests that cost more.
+pub type Dozen = Int where 0 <= it <= 12
+pub type FewPegs = Int where 0 <= it <= 8
+
+// How far along a line to pluck it.
+pub type Percent = Int where 1 <= it <= 99
 
 pub fn between(low: F64, high: F64) -> F64 {
   match Sim.below(12) {
@@ -51,6 +58,27 @@ pub fn with_pegs(take bare: Line, count: Size, lightest: F64, heaviest: F64) -> 
 
 // A line with pegs from a nanogram to a tonne.
 pub fn pegged_line(count: Size) -> Line { with_pegs(bare_line(), count, 1e-9, 1e6) }
+
+// The range of a peg's grams, from the line's own weight over `divisor` up to a hundred times that
+// weight. The heavy ones crowd the line's modes together.
+pub fn crowding_weights(bare: Line, divisor: F64) -> (F64, F64) {
+  (min(weight_of(bare) / divisor, 1e6), min(100.0 * weight_of(bare), 1e6))
+}
+
+pub fn crowded_line(count: Dozen, divisor: F64) -> Line {
+  bare = bare_line()
+  (lightest, heaviest) = crowding_weights(bare, divisor)
+  with_pegs(bare, count, lightest, heaviest)
+}
+
+// Enough samples to measure the line, but too few to tell crowded modes apart, and a ring time
+// that's long enough for them all to be measured.
+pub fn short_sound(pegged: Line) -> (Size, RingSeconds) {
+  seconds = min(between(8.1, 40.0) / pegged.bare_pitch(), 10.0)
+  sample_count =
+    (seconds * F64(sample_rate)).ceil().to_int(0, 1 << 19) else panic("it's ten seconds at most")
+  (sample_count, ring(2.0 * seconds))
+}
 
 // A pluck is anywhere, or very near a post, or on a peg.
 pub fn position(pegged: Line) -> Micrometers {

@@ -1,5 +1,5 @@
 import sim
-import ./drawn
+import ./drawn { Dozen }
 import ./line { Micrometers, sample_rate }
 import ./listening { start_of }
 import ./report
@@ -100,13 +100,8 @@ test "if nothing stands out, what could be measured is faint" {
     == ["faint", "faint"]
 }
 
-// Enough samples to measure the line, but so few that heavy pegs crowd its modes.
-fn drawn_size(line: Line) -> Size {
-  seconds = min(drawn.between(8.1, 40.0) / line.bare_pitch(), 10.0)
-  (seconds * F64(sample_rate)).ceil().to_int(0, 1 << 19) else panic("it's ten seconds at most")
-}
-
-type Dozen = Int where 0 <= it <= 12
+// The lightest pegs that are drawn here are a thousandth of the line's weight.
+const weight_divisor = 1000.0
 
 // This applies README.md's rules for dB, with the slow theory and the whole table of the strongest.
 test "on any line, each row has the real string's frequency, and the first dB that applies" (
@@ -115,12 +110,9 @@ test "on any line, each row has the real string's frequency, and the first dB th
 ) {
   set_time_limit(120s)
 
-  bare = drawn.bare_line()
-  weight = drawn.weight_of(bare)
-  line = drawn.with_pegs(bare, peg_count, min(weight / 1000.0, 1e6), min(100.0 * weight, 1e6))
-  size = drawn_size(line)
+  line = drawn.crowded_line(peg_count, weight_divisor)
+  (size, ring) = drawn.short_sound(line)
   seconds = F64(size) / F64(sample_rate)
-  ring = drawn.ring(2.0 * seconds)
   measured = measure_pluck(line, drawn.position(line), ring, size)
   strongest = report.frequencies(line, measured, 1_000_000)
     .lines()
@@ -165,10 +157,8 @@ test "on any line, a row is only faint if every other number is five cycles away
 ) {
   set_time_limit(120s)
 
-  bare = drawn.bare_line()
-  weight = drawn.weight_of(bare)
-  line = drawn.with_pegs(bare, peg_count, min(weight / 1000.0, 1e6), min(100.0 * weight, 1e6))
-  size = drawn_size(line)
+  line = drawn.crowded_line(peg_count, weight_divisor)
+  (size, _) = drawn.short_sound(line)
   seconds = F64(size) / F64(sample_rate)
   var silence = spectrum.silence(size)
   measured = measurement.measure(line, 1000.0, edit silence)
@@ -195,17 +185,17 @@ test "on any symmetrical line that's plucked in the middle, no even number has a
   var line = drawn.bare_line()
   while line.length % 2 != 0 { line = drawn.bare_line() }
 
-  (middle, weight) = (line.length / 2, drawn.weight_of(line))
+  middle = line.length / 2
+  (lightest, heaviest) = drawn.crowding_weights(line, weight_divisor)
   for _ in 0..pairs {
     position = Sim.below(middle)
-    grams = drawn.between(min(weight / 1000.0, 1e6), min(100.0 * weight, 1e6))
+    grams = drawn.between(lightest, heaviest)
     if middle - position < line.smallest_gap { continue }
     line.clip(Peg { position, weight: grams }) catch _ { continue }
     line.clip(Peg { position: line.length - position, weight: grams })
   }
 
-  size = drawn_size(line)
-  ring = drawn.ring(2.0 * F64(size) / F64(sample_rate))
+  (size, ring) = drawn.short_sound(line)
   cells = last_cells(printed(line, none, ring, measure_pluck(line, middle, ring, size), 100))
   for i in 1..cells.size by 2 { expect cells[i].to_float() is none }
 }

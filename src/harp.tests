@@ -1,5 +1,5 @@
 import math { pi }
-import ./drawn { PegCount }
+import ./drawn { Dozen, PegCount, Percent }
 import ./line { Peg, sample_rate }
 import ./plain { Simulation }
 import ./plain_spectrum { strongest }
@@ -23,7 +23,6 @@ fn cents_apart(a: F64, b: F64) -> F64 { (1200.0 * (a / b).log2()).abs() }
 type Millimeters = Int where 100 <= it <= 4000
 type Tension = Int where 100 <= it <= 2000
 type Density = Int where 1 <= it <= 10
-type Percent = Int where 1 <= it <= 99
 
 // Plucks a bare line, and compares it with Mersenne's law.
 fn check_pitch(length: Micrometers, tension: F64, density: F64, at: Percent, ring: RingSeconds) {
@@ -115,8 +114,6 @@ test "every peak is one of the line's modes" (pegs: List<(Place, Weight)>, at: P
     expect ideal(line).has_mode_between(peak.hertz - tolerance, peak.hertz + tolerance)
   }
 }
-
-type Dozen = Int where 0 <= it <= 12
 
 // Half a cent is for the measurement. The simulation's own error grows with the square of the bare
 // pitch, and was at most 23.4 cents in 40,000 lines, on the highest.

@@ -1,6 +1,6 @@
 // Most of these read the tones from the report, as a user would.
 import sim
-import ./drawn
+import ./drawn { Dozen, Percent }
 import ./line { Peg }
 import ./listening { longest_listen, start_of }
 import ./modes { exact_hertz }
@@ -13,7 +13,6 @@ pub fn table_for(line: Line, ring: RingSeconds, take sound: Listener, count: Int
 }
 
 type Length = Int where 1_400_000 <= it <= 20_000_000
-type Percent = Int where 1 <= it <= 99
 
 // These are the worst conditions that get a table: the fewest periods, and the fastest fade.
 test "the shortest sound that's measured gives the pitch within a cent, and only harmonics" (
@@ -41,16 +40,10 @@ fn listed_in(text: Str) -> List<F64> {
   text.lines().filter_map(each => each.words().first()?.to_float())
 }
 
-type Dozen = Int where 0 <= it <= 12
-
-// Heavy pegs crowd the modes together, and a short sound can't tell them apart.
+// The lightest pegs are a hundredth of the line's weight.
 fn crowded_pluck(count: Dozen) -> (Line, RingSeconds, Listener) {
-  bare = drawn.bare_line()
-  weight = drawn.weight_of(bare)
-  line = drawn.with_pegs(bare, count, min(weight / 100.0, 1e6), min(100.0 * weight, 1e6))
-  seconds = min(drawn.between(8.1, 40.0) / line.bare_pitch(), 10.0)
-  ring = drawn.ring(2.0 * seconds)
-  sample_count = (seconds * F64(sample_rate)).ceil().to_int() else panic("it's ten seconds at most")
+  line = drawn.crowded_line(count, divisor: 100.0)
+  (sample_count, ring) = drawn.short_sound(line)
   (line, ring, start_of(line, drawn.position(line), ring, sample_count))
 }
 
@@ -148,12 +141,12 @@ test "the lowest frequency denies no mode, whichever the sound misses and howeve
   }
 }
 
-type FewPegs = Int where 1 <= it <= 3
+type OneToThree = Int where 1 <= it <= 3
 
 // A tenth of a second can't measure anything under 50 Hz, and these pegs put modes on both sides of
 // that. Frequencies within its 40 Hz of each other may be reported as one.
 test "a longer sound has nothing strong where a short one's report says that there's nothing" (
-  count: FewPegs,
+  count: OneToThree,
   at: Percent,
 ) {
   line = drawn.with_pegs(usual.bare_line(), count, 5.0, 50.0)

@@ -1,11 +1,9 @@
-import ./drawn
+import ./drawn { Dozen }
 import ./harp { pluck }
 import ./line { Peg }
 import ./spectrum
 import ./theory { ideal }
 import ./usual
-
-type Dozen = Int where 0 <= it <= 12
 
 test "on any line, the note is the ideal string's, to within the simulation's error" (
   count: Dozen,

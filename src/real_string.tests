@@ -60,10 +60,10 @@ test "on any line, no overtone is skipped or counted twice" (count: drawn.PegCou
   }
 }
 
-type SomePegs = Int where 1 <= it <= 12
+type OneToTwelve = Int where 1 <= it <= 12
 
 test "on any line, a peg never raises a number, nor takes it below where the one before it was" (
-  count: SomePegs,
+  count: OneToTwelve,
 ) {
   line = drawn.pegged_line(count)
   if line.pegs.is_empty() { return }

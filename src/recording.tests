@@ -80,9 +80,7 @@ test "every byte is the plain recording's" (pegs: List<Peg>, position: usual.Pos
   check_same_as_plain(line, position)
 }
 
-type FewPegs = Int where 0 <= it <= 8
-
-test "on any line, every byte is the plain recording's" (count: FewPegs) {
+test "on any line, every byte is the plain recording's" (count: drawn.FewPegs) {
   line = drawn.pegged_line(count)
   check_same_as_plain(line, drawn.position(line))
 }

@@ -1,11 +1,11 @@
+import ./drawn
 import ./usual
 
 type CoreCount = Int where 1 <= it <= 12
-type PegCount = Int where 0 <= it <= 8
 
 test "on any number of cores, each pluck is saved once, and reported once and in order" (
   core_count: CoreCount,
-  peg_count: PegCount,
+  peg_count: drawn.FewPegs,
   one_by_one: Bool,
 ) {
   pegs = List.filled_by(peg_count, i => Peg { position: 1_000_000 - 100_000 * i, weight: 3.0 })
