@@ -1,5 +1,6 @@
 import math { pi }
 import ./drawn { Dozen, PegCount, Percent }
+import ./drift
 import ./line { Peg, sample_rate }
 import ./plain { Simulation }
 import ./plain_spectrum { strongest }
@@ -106,17 +107,16 @@ test "a dozen pegs sound the first twelve modes that theory gives" {
 }
 
 // The tolerance is the window's half-width, within which two modes can blur together, and the
-// simulation's own error, which grows with the square of the frequency.
+// simulation's own error.
 test "every peak is one of the line's modes" (pegs: List<(Place, Weight)>, at: Percent) {
   line = usual.with_pegs_that_fit(pegs.map(((place, weight)) => peg_at(place, weight)))
   for peak in spectrum.peaks(sound_of(line, 20_000 * at, 1.0, 0.5)) {
-    tolerance = 8.0 + peak.hertz * (peak.hertz / 10_000.0).powi(2)
+    tolerance = 8.0 + peak.hertz * drift.share_at(peak.hertz)
     expect ideal(line).has_mode_between(peak.hertz - tolerance, peak.hertz + tolerance)
   }
 }
 
-// Half a cent is for the measurement. The simulation's own error grows with the square of the bare
-// pitch, and was at most 23.4 cents in 40,000 lines, on the highest.
+// Half a cent is for the measurement.
 test "pegs on any line lower the note as theory says, and every peak is a mode" (
   count: Dozen,
   at: Percent,
@@ -131,10 +131,9 @@ test "pegs on any line lower the note as theory says, and every peak is a mode" 
   // That's long enough to tell the note from the next mode.
   seconds = 8.0 / min(theory.mode(1), theory.mode(2) - theory.mode(1))
   peaks = spectrum.peaks(sound_of(line, line.length * at / 100, drawn.ring(2.0 * seconds), seconds))
-  expect cents_apart(peaks[0].hertz, theory.mode(1))
-    < 0.5 + 1.2 * (bare.bare_pitch() / 1000.0).powi(2)
+  expect cents_apart(peaks[0].hertz, theory.mode(1)) < 0.5 + drift.cents_on(line)
   for peak in peaks {
-    tolerance = 4.0 / seconds + peak.hertz * (peak.hertz / 10_000.0).powi(2)
+    tolerance = 4.0 / seconds + peak.hertz * drift.share_at(peak.hertz)
     expect theory.has_mode_between(peak.hertz - tolerance, peak.hertz + tolerance)
   }
 }

@@ -1,6 +1,7 @@
 // Most of these read the tones from the report, as a user would.
 import sim
 import ./drawn { Dozen, Percent }
+import ./drift
 import ./line { Peg }
 import ./listening { longest_listen, start_of }
 import ./modes { exact_hertz }
@@ -40,6 +41,11 @@ fn listed_in(text: Str) -> List<F64> {
   text.lines().filter_map(each => each.words().first()?.to_float())
 }
 
+// In hertz, a tone may be a cent from a real string's, and the simulation's own error besides.
+fn allowance(line: Line, hertz: F64) -> F64 {
+  hertz * (0.000_58 + drift.share_on(line) + drift.share_at(hertz))
+}
+
 // The lightest pegs are a hundredth of the line's weight.
 fn crowded_pluck(count: Dozen) -> (Line, RingSeconds, Listener) {
   line = drawn.crowded_line(count, divisor: 100.0)
@@ -58,11 +64,8 @@ test "on any line, the report lists only modes, each once, and has one for every
   listed = listed_in(text)
   floor = spectrum.lowest_measurable(sound.size)
 
-  // That's a cent, the table's rounding, and the simulation's own error on high lines and at high
-  // frequencies.
-  share = 0.000_58 + 0.000_7 * (line.bare_pitch() / 1000.0).powi(2)
   for i, hertz in listed {
-    tolerance = 0.005 + hertz * (share + (hertz / 10_000.0).powi(2))
+    tolerance = 0.005 + allowance(line, hertz)  // The table is rounded.
     expect ideal(line).has_mode_between(hertz - tolerance, hertz + tolerance)
     expect hertz >= floor - 0.005 and (i == 0 or hertz > listed[i - 1])
   }
@@ -103,11 +106,10 @@ fn expect_no_mode_denied(line: Line, measured: Measurement) {
     "The lowest frequency above {above.to_fixed(2)} Hz is {lowest.to_fixed(2)} Hz"
   )
 
-  // Nor has a real string anything between the printed figures. The margin is a cent, 0.01 Hz,
-  // their rounding and the simulation's own error.
+  // Nor has a real string anything between the printed figures. The margin adds 0.01 Hz and their
+  // rounding.
   figures = text.words().filter_map(word => word.to_float())
-  share = 0.000_58 + 0.000_7 * (line.bare_pitch() / 1000.0).powi(2) + (lowest / 10_000.0).powi(2)
-  margin = 0.015 + lowest * share
+  margin = 0.015 + allowance(line, lowest)
   (low, high) = (figures[0] + margin, figures[1] - margin)
   expect low >= high or not ideal(line).has_mode_between(low, high)
 }

@@ -1,4 +1,5 @@
 import ./drawn { Dozen }
+import ./drift
 import ./harp { pluck }
 import ./line { Peg }
 import ./spectrum
@@ -12,8 +13,8 @@ test "on any line, the note is the ideal string's, to within the simulation's er
   note = ideal(line).mode(1)
   hertz = Modes(line, drawn.ring()).hertz_with(1.0)
 
-  // That's a tenth of a cent, and 1.2 more times the square of the bare pitch in kilohertz.
-  share = 0.000_06 + 0.000_7 * (line.bare_pitch() / 1000.0).powi(2)
+  // That's a tenth of a cent, and the simulation's own error.
+  share = 0.000_06 + drift.share_on(line)
   expect (hertz - note).abs() < 1e-5 + note * share
 }
 
