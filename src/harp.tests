@@ -259,6 +259,14 @@ test "what's heard can fall by less than 60 dB in a ring time, though the energy
   check_dies_away(line, position, ring, 2.0 * ring)
 }
 
+// The pluck's kink takes a tenth of a second to reach the left post.
+test "even a bare line's loudest sample can come after a whole ring time" {
+  line = Line(10_000_000, 100.0, 10.0)
+  sound = sound_of(line, 9_990_000, ring: 0.1, seconds: 0.2)
+  expect sound.find_max_by(sample => sample.abs()) is some(at) and at > sample_rate / 10
+  check_dies_away(line, 9_990_000, ring: 0.1, seconds: 0.2)
+}
+
 test "a pluck dies away on a line that's packed with pegs" {
   weight = each(0.0, 1e-6, 3.0, 1e6)
   line = usual.with_pegs(List.filled_by(104, i => peg_at(19 * (i + 1), weight)))

@@ -85,7 +85,7 @@ test "on any line, every byte is the plain recording's" (count: drawn.FewPegs) {
   check_same_as_plain(line, drawn.position(line))
 }
 
-test "on the shortest and longest lines, even plucked by a post, every byte is the plain recording's" {
+test "every byte is the plain recording's at both extremes of length, even plucked by a post" {
   length = each(44_000, 220_000_000)
   check_same_as_plain(usual.with_length(length), each(1, length / 2, length - 1))
 }

@@ -30,7 +30,7 @@ test "however the workers take turns, the file is the header and then each plain
   check_same_as_plain(usual.bare_line(), settings, core_count: each(1, 2, 3, 6))
 }
 
-test "the file has each plain recording when a pluck's first block is put twice and its last is short" {
+test "the file is the plain one when a pluck's first block is put twice and its last is short" {
   line = usual.with_length(200_000_000)
   settings = Settings { position: 190_000_000, ring: 1000.0, sample_count: 23_001, top: 1 }
   sound = plain.sound(line, settings.position, settings.ring, settings.sample_count)

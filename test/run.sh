@@ -27,6 +27,10 @@ test "$(wc -c < harp.wav)" -eq $((44 + 4 * 96000))
 
 expect_exit 1 "$PROGRAM" -o missing/a.wav
 
+# If the report can't be written, the sound is still saved.
+expect_exit 101 sh -c '"$PROGRAM" -s 0.5 -o unreported.wav > /dev/full'
+test "$(wc -c < unreported.wav)" -eq $((44 + 48000))
+
 expect_exit 0 "$PROGRAM" -o /dev/null
 expect_text out 'The lowest frequency'
 expect_exit 1 "$PROGRAM" -o /dev/zero
